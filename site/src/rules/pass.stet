@@ -53,6 +53,8 @@ fn gap_for(distance: Int, ticks: Int) -> Int { distance + ticks * oncoming_speed
 
 // The car at some tick. After the pass ends, this is the least that it will have done.
 pub fn Pass.car_at(self, tick: Int) -> Car {
+  claim result.nose == @nose_at(tick) and result.number == @car.number and result.kind == @car.kind
+
   if tick > @end() {
     return Car { ..@car, nose: @finish() + (tick - @end()) * getaway_speed, speed: getaway_speed }
   }
@@ -61,17 +63,29 @@ pub fn Pass.car_at(self, tick: Int) -> Car {
   Car { ..@car, nose: motion.nose, speed: motion.speed }
 }
 
+// Claims use this in place of `car_at`, since its arithmetic can't overflow.
+pub spec fn Pass.nose_at(self, tick: Int) -> Int {
+  index = max(0, min(tick - @start, @path.size - 1))
+  @path[index].nose + max(0, tick - @start - index) * getaway_speed
+}
+
 // Whether this pass keeps behind one that began earlier, all the way, and ends after it.
 pub fn Pass.follows(self, leader: Pass) -> Bool {
   claim result
-    == (@end() > leader.end()
-      and every tick in @start..@end() + 1 { @car_at(tick).nose <= leader.car_at(tick).tail() })
+    == (@end() > leader.end() and every tick in @start..@end() + 1 {
+      @nose_at(tick) <= leader.nose_at(tick) - leader.car.kind.length
+    })
 
   for tick in @start..@end() + 1 {
     if @car_at(tick).nose > leader.car_at(tick).tail() { return false }
   }
 
   @end() > leader.end()
+}
+
+// Whether there will be room to pull in behind a car that's already past.
+pub fn Pass.lands_behind(self, car: Car, now: Int) -> Bool {
+  @finish() <= car.tail() + (@end() - now) * getaway_speed
 }
 
 // What a driver has to work with.

@@ -1,0 +1,170 @@
+// Everything on the lane. The brief's rules are the claims in this file.
+import ./car { Car, Kind, following_speed }
+import ./lane { Lane }
+import ./oncoming { Oncoming, visible_gap }
+import ./pass { Motion, Opening, Pass, clearance, getaway_speed, plan_pass }
+import ./procession { drive_away, follow_truck, is_single_file, numbers }
+import ./truck { Drive, Truck, cruising_speed }
+import ./units { meter }
+
+// A new car appears this far behind the truck, or else this far behind the queue.
+const joining_distance = 48 * meter
+const joining_gap = 8 * meter
+
+pub type Traffic {
+  pub readonly lane: Lane,
+  pub readonly oncoming: List<Oncoming>,
+  pub readonly truck: Truck,
+  pub readonly now: Int = 0,
+  pub readonly joined: Int = 0,
+  // A car goes through these three lists in turn. Each has the car that's farthest ahead first.
+  pub readonly queue: List<Car> = [],
+  pub readonly passing: List<Pass> = [],
+  pub readonly past: List<Car> = [],
+}
+  // Every car that has joined is either past or still following, and none is counted twice.
+  claim @joined == @past.size + @passing.size + @queue.size
+  claim every number: Int {
+    times_listed(number, @queue, @passing, @past) == if 0 <= number < @joined { 1 } else { 0 }
+  }
+
+  // Every pass began with a visible gap that was long enough for it.
+  claim every pass in @passing {
+    pass.needed_gap() <= visible_gap(@lane, @oncoming, pass.car, pass.start)
+  }
+  claim every pass in @passing {
+    pass.start <= @now < pass.end() and @truck.nose <= pass.truck_limit
+  }
+
+  // The lists give the real order on the road, where no vehicle overlaps another.
+  claim is_single_file(@queue) and every car in @queue { car.nose <= @truck.tail() }
+  claim is_single_file(@past) and every car in @past { car.tail() >= @truck.nose }
+  claim every later in 0..@passing.size {
+    every earlier in 0..later { @passing[later].follows(@passing[earlier]) }
+  }
+  claim every pass in @passing {
+    every car in @past { pass.lands_behind(car, @now) }
+  }
+
+spec fn times_listed(number: Int, queue: [Car], passing: [Pass], past: [Car]) -> Int {
+  numbers(queue).count(other => other == number)
+    + passing.count(pass => pass.car.number == number)
+    + numbers(past).count(other => other == number)
+}
+
+// The harm that the rule about gaps is there to prevent. From the start of a pass to its end, each
+// oncoming car is either wholly behind the passing car or well in front of it.
+pub proof fn nobody_meets_head_on(traffic: Traffic) {
+  claim every pass in traffic.passing {
+    every other in traffic.oncoming {
+      every tick in pass.start..pass.end() + 1 {
+        other.has_gone_by(pass.car_at(tick), tick)
+          or pass.car_at(tick).nose + clearance <= other.nose_at(tick)
+      }
+    }
+  }
+}
+
+pub fn Traffic.new(take lane: Lane, take oncoming: List<Oncoming>, truck_nose: Int) -> Traffic {
+  Traffic { lane, oncoming, truck: Truck { nose: truck_nose } }
+}
+
+// A car that has pulled out is still following until its pass is complete.
+pub fn Traffic.following(self) -> Int {
+  claim result + @past.size == @joined
+
+  @queue.size + @passing.size
+}
+
+pub fn Traffic.join(edit self, kind: Kind) {
+  claim @joined == old @joined + 1 and numbers(@queue) == numbers(old @queue) + [old @joined]
+  claim identical(@past, old @past) and identical(@passing, old @passing)
+
+  var nose = @truck.tail() - joining_distance
+  if @queue.last() is some(last) { nose = min(nose, last.tail() - joining_gap) }
+  if @passing.last() is some(pass) { nose = min(nose, pass.car_at(@now).tail() - joining_gap) }
+  @queue.push(Car { number: @joined, kind, nose, speed: kind.top_speed })
+  @joined += 1
+}
+
+// Lets the first driver who is both willing and able start a pass. `is_waved_on` says that the
+// truck is parked and means to stay there.
+pub fn Traffic.start_pass(edit self, is_waved_on: Bool) {
+  // Pulling out gets nobody past, and leaves the rest of the queue as it was.
+  claim identical(@past, old @past) and @joined == old @joined
+  claim identical(self, old self) or any place in 0..(old @queue).size {
+    @queue == (old @queue)[..place] + (old @queue)[place + 1..]
+      and @passing.last()?.car == (old @queue)[place]
+  }
+
+  for place in 0..@queue.size {
+    pass = @decide(@queue[place], is_waved_on and @truck.is_parked()) else continue
+    _ = @queue.remove(place)
+    @passing.push(pass)
+    return
+  }
+}
+
+// One driver's decision. Anyone will pass a truck that waves them on, but only someone who is out
+// of patience will try one that doesn't.
+fn Traffic.decide(self, car: Car, is_waved_on: Bool) -> Pass? {
+  claim if result is some(pass) {
+    pass.car == car
+      and pass.start == @now
+      and @truck.nose <= pass.truck_limit
+      and pass.needed_gap() <= visible_gap(@lane, @oncoming, car, @now)
+      and @has_room_for(pass)
+  }
+
+  if not is_waved_on and not car.is_fed_up() { return none }
+  opening = Opening {
+    now: @now,
+    truck: Motion { nose: @truck.nose, speed: if is_waved_on { 0 } else { cruising_speed } },
+    gap: visible_gap(@lane, @oncoming, car, @now) - car.margin(),
+    busy_until: @passing.last()?.end() else 0,
+  }
+
+  pass = try plan_pass(car, opening, (tick, nose) => {
+    leader = @leader_at(tick) else return car.kind.top_speed
+    following_speed(leader.tail() - nose, leader.speed)
+  })
+
+  if @has_room_for(pass) { pass } else { none }
+}
+
+// The least that the last car to pull out will have done by some tick.
+fn Traffic.leader_at(self, tick: Int) -> Car? {
+  if @passing.last() is some(pass) { return pass.car_at(tick) }
+  car = try @past.last()
+  Car { ..car, nose: car.nose + (tick - @now) * getaway_speed, speed: getaway_speed }
+}
+
+fn Traffic.has_room_for(self, pass: Pass) -> Bool {
+  @passing.all(leader => pass.follows(leader)) and @past.all(car => pass.lands_behind(car, @now))
+}
+
+// Whether someone who is passing counts on the truck staying where it is.
+pub fn Traffic.is_truck_held(self) -> Bool { @passing.any(pass => pass.truck_limit == @truck.nose) }
+
+// Moves everything on by a tick.
+pub fn Traffic.advance(edit self, drive: Drive) {
+  claim @now == old @now + 1 and @joined == old @joined
+
+  // The order changes only when a pass is completed, which puts that car last among those past.
+  claim numbers(@queue) == numbers(old @queue)
+  claim if (old @passing).first() is some(pass) and pass.end() == @now {
+    numbers(@past) == numbers(old @past) + [pass.car.number] and @passing == (old @passing)[1..]
+  } else {
+    numbers(@past) == numbers(old @past) and @passing == old @passing
+  }
+
+  @now += 1
+  truck = @truck.after(drive)
+  if @passing.all(pass => truck.nose <= pass.truck_limit) { @truck = truck }
+
+  @past = drive_away(@past)
+  @queue = follow_truck(@queue, @truck, @passing.map(pass => pass.car_at(@now)))
+  if not @passing.is_empty() and @passing[0].end() == @now {
+    @past.push(@passing.remove(0).car_at(@now))
+  }
+}
