@@ -16,3 +16,31 @@ test "a truck that never moves hears no honks, and earns nothing" {
   expect round.outcome() == :too_late and round.seconds_left() == 0
   expect (round.honks(), round.bins_collected, round.stars()) == (0, 0, 0)
 }
+
+// The numbers of the vehicles in the truck's lane, sorted by where they really are. The truck
+// is -1.
+fn order_on_road(traffic: Traffic) -> List<Int> {
+  cars = (traffic.queue + traffic.past).map(car => (car.nose, car.number))
+  (cars + [(traffic.truck.nose, -1)]).sorted().map(((_, number)) => number)
+}
+
+// Each of `spells` is a number of ticks, for which the button is in turn let go and held.
+test "however the button is pressed, only a completed pass changes the order" (
+  day: Day,
+  spells: [u8; 12],
+) {
+  set_time_limit(120s)
+  var round = Round(day)
+  for index, ticks in spells {
+    for _ in 0..Int(ticks) {
+      joined = round.traffic.joined
+      before = order_on_road(round.traffic)
+      was_passing = round.traffic.passing.map(pass => pass.car.number)
+      round.step(index % 2 == 1)
+      after = order_on_road(round.traffic).filter(number => number < joined)
+      is_passing = round.traffic.passing.map(pass => pass.car.number)
+      expect before.filter(number => not is_passing.has(number))
+        == after.filter(number => not was_passing.has(number))
+    }
+  }
+}

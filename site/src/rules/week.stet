@@ -6,7 +6,7 @@ pub table Day | label: Str  | place: Str       | blurb: Str {
   monday      | "Monday"    | "Buttercup Lane" | "Three good straights, and time to use them."
   tuesday     | "Tuesday"   | "Harvest Hill"   | "Tractors need the longest view of all."
   wednesday   | "Wednesday" | "Market Road"    | "Watch for what's coming the other way."
-  thursday    | "Thursday"  | "Misty Bottom"   | "In fog, only the impatient will risk it."
+  thursday    | "Thursday"  | "Misty Bottom"   | "Fog makes every straight a short one."
   friday      | "Friday"    | "Church Lane"    | "The whole village is late for the wedding."
 }
 
@@ -53,9 +53,9 @@ const buttercup_lane = Route {
     Arrival { at: 355, kinds: [:wedding_car, :guest, :guest, :wedding_bus] },
   ],
   oncoming: [170, 500, 900],
-  seconds: 125,
-  three_star_honks: 1,
-  two_star_honks: 10,
+  seconds: 120,
+  three_star_honks: 2,
+  two_star_honks: 15,
 }
 
 const harvest_hill = Route {
@@ -68,15 +68,15 @@ const harvest_hill = Route {
   arrivals: [
     Arrival { at: 70, kinds: [:tractor, :commuter] },
     Arrival { at: 140, kinds: [:van, :roadster] },
-    Arrival { at: 262, kinds: [:roadster, :commuter] },
-    Arrival { at: 300, kinds: [:tractor, :tractor] },
-    Arrival { at: 370, kinds: [:commuter] },
-    Arrival { at: 500, kinds: [:van] },
+    Arrival { at: 315, kinds: [:roadster, :commuter] },
+    Arrival { at: 345, kinds: [:tractor, :tractor] },
+    Arrival { at: 410, kinds: [:commuter] },
+    Arrival { at: 545, kinds: [:van] },
   ],
   oncoming: [260, 720, 1350],
-  seconds: 130,
-  three_star_honks: 3,
-  two_star_honks: 12,
+  seconds: 120,
+  three_star_honks: 8,
+  two_star_honks: 22,
 }
 
 const market_road = Route {
@@ -94,9 +94,9 @@ const market_road = Route {
     Arrival { at: 420, kinds: [:van, :roadster] },
   ],
   oncoming: [150, 255, 280, 305, 520, 545, 660, 690, 900, 930, 1040, 1065, 1090, 1115, 1400],
-  seconds: 130,
-  three_star_honks: 3,
-  two_star_honks: 12,
+  seconds: 120,
+  three_star_honks: 4,
+  two_star_honks: 18,
 }
 
 const misty_bottom = Route {
@@ -117,9 +117,9 @@ const misty_bottom = Route {
     Arrival { at: 440, kinds: [:tractor] },
   ],
   oncoming: [200, 480, 800, 1180],
-  seconds: 130,
-  three_star_honks: 3,
-  two_star_honks: 12,
+  seconds: 112,
+  three_star_honks: 10,
+  two_star_honks: 24,
 }
 
 const church_lane = Route {
@@ -137,7 +137,7 @@ const church_lane = Route {
     Arrival { at: 420, kinds: [:wedding_car, :guest, :guest, :wedding_bus, :guest, :guest] },
   ],
   oncoming: [190, 440, 840, 1500],
-  seconds: 150,
-  three_star_honks: 3,
-  two_star_honks: 12,
+  seconds: 134,
+  three_star_honks: 5,
+  two_star_honks: 18,
 }

@@ -1,0 +1,75 @@
+import ./oncoming { Oncoming }
+import ./round { Round }
+import ./units { second }
+import ./week { Day }
+
+fn parked_at(lane: Lane, nose: Int, kind: Kind, take oncoming: List<Oncoming> = []) -> Traffic {
+  var traffic = Traffic(lane, oncoming, nose)
+  traffic.join(kind)
+  for _ in 0..10 * second { traffic.advance(:tuck_in) }
+  traffic
+}
+
+test "a driver pulls out at just those spots that the advice calls good" {
+  kind = each(Kind.all)
+  lane = Round(:monday).traffic.lane
+  var passes = 0
+  for meters in 260..380 {
+    var traffic = parked_at(lane, meters * meter, kind)
+    view = outlook(traffic) else panic("the driver has caught up")
+    traffic.start_pass(true)
+    has_gone = traffic.queue.is_empty()
+    expect is_good_spot(lane, view.driver, meters * meter) == has_gone
+    expect view.is_clear() == has_gone and not view.is_blocked
+    if has_gone { passes += 1 }
+  }
+
+  expect 10 < passes < 80
+}
+
+test "the advice blames an oncoming car when it's all that is in the way" {
+  traffic = parked_at(Lane([:straight(400)], 120), 100 * meter, :commuter, oncoming: [
+    Oncoming { start: 200 * meter },
+  ])
+  view = outlook(traffic) else panic("the driver has caught up")
+  expect (view.sees, view.wants, view.is_blocked) == (29_500, 55_300, true)
+}
+
+// Presses the button at each of these meters, and holds it for as long as that helps anyone.
+fn play_with_stops(day: Day, stops: [Int]) -> Round {
+  var round = Round(day)
+  for stop in stops { stop_at(edit round, stop) }
+  while round.outcome() is none { round.step(false) }
+  round
+}
+
+fn stop_at(edit round: Round, meters: Int) {
+  while round.outcome() is none and round.traffic.truck.nose < meters * meter { round.step(false) }
+  while round.outcome() is none
+      and (not round.traffic.truck.is_parked() or should_yield(round.traffic)) {
+    round.step(true)
+  }
+}
+
+table good_stops(day: Day) -> List<Int> {
+  :monday    => [149, 300, 459]
+  :tuesday   => [229, 364, 475]
+  :wednesday => [109, 308, 467]
+  :thursday  => [189, 316, 459, 514]
+  :friday    => [149, 276, 411, 522]
+}
+
+test "three stars can be won on every day, with a few seconds to spare" {
+  day = each(Day.all)
+  round = play_with_stops(day, good_stops(day))
+  expect round.stars() == 3 and round.seconds_left() >= 5
+}
+
+test "stopping in a bend costs time and gets nobody past" {
+  var round = Round(:monday)
+  stop_at(edit round, 100)
+  before = round.seconds_left()
+  for _ in 0..10 * second { round.step(true) }
+  expect round.seconds_left() == before - 10
+  expect round.traffic.joined == 2 and round.traffic.following() == 2
+}
