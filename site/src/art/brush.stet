@@ -1,0 +1,62 @@
+// Simple shapes. Each is placed by its middle.
+import browser
+import math { tau }
+import ../rules/geometry { Point, Pose }
+
+pub type Pen = CanvasRenderingContext2D
+
+pub const ink = "#26302a"
+pub const cream = "#fffaf0"
+pub const shadow = "rgb(24 44 40 / 0.24)"
+
+pub fn disc(pen: Pen, color: Str, x: F64, y: F64, radius: F64) {
+  pen.fill_style = color
+  pen.begin_path()
+  pen.arc(x, y, radius, 0, tau)
+  pen.fill()
+}
+
+pub fn slab(pen: Pen, color: Str, x: F64, y: F64, width: F64, height: F64, corner: F64 = 0.0) {
+  pen.fill_style = color
+  pen.begin_path()
+  pen.round_rect(x - width / 2.0, y - height / 2.0, width, height, corner)
+  pen.fill()
+}
+
+pub fn segment(pen: Pen, color: Str, width: F64, from: (F64, F64), to: (F64, F64)) {
+  line(pen, color, width, [Point { x: from.0, y: from.1 }, Point { x: to.0, y: to.1 }])
+}
+
+pub fn line(pen: Pen, color: Str, width: F64, points: [Point]) {
+  pen.stroke_style = color
+  pen.line_width = width
+  pen.line_cap = :round
+  pen.line_join = :round
+  trace_path(pen, points)
+  pen.stroke()
+}
+
+pub fn polygon(pen: Pen, color: Str, points: [Point]) {
+  pen.fill_style = color
+  trace_path(pen, points)
+  pen.fill()
+}
+
+fn trace_path(pen: Pen, points: [Point]) {
+  pen.begin_path()
+  for point in points { pen.line_to(point.x, point.y) }
+}
+
+// Draws with the origin at the pose, and x pointing the way that it faces.
+pub fn placed(pen: Pen, pose: Pose, draw: fn()) {
+  pen.save()
+  pen.translate(pose.at.x, pose.at.y)
+  pen.rotate(pose.heading)
+  draw()
+  pen.restore()
+}
+
+// Where the shadow of something this many meters tall falls.
+pub fn shadow_of(pose: Pose, height: F64) -> Pose {
+  Pose { ..pose, at: Point { x: pose.at.x + 0.22 * height, y: pose.at.y + 0.3 * height } }
+}

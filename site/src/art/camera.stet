@@ -1,0 +1,46 @@
+// Which part of the map is on the screen.
+import math { pi }
+import ../rules/geometry { Point }
+import ../rules/lane { Lane }
+
+pub data Camera {
+  center: Point,
+  // The screen's size is in CSS pixels, and the scale in those to a meter.
+  width: F64,
+  height: F64,
+  scale: F64,
+}
+
+// Frames the queue behind the truck and the road in front of it.
+pub fn follow(lane: Lane, truck_meters: F64, width: F64, height: F64) -> Camera {
+  lead = if height > width { 12.0 } else { 20.0 }
+  spots = List.filled_by(23, i => lane.pose(truck_meters + lead + 5.0 * F64(i - 11)).at)
+  count = F64(spots.size)
+  center = Point { x: spots.sum(spot => spot.x) / count, y: spots.sum(spot => spot.y) / count }
+  scale = if height > width {
+    min(height / 135.0, width / 52.0)
+  } else {
+    min(width / 112.0, height / 58.0)
+  }
+
+  Camera { center, width, height, scale }
+}
+
+// On a tall screen the map is turned, so that the lane runs upward.
+pub fn Camera.is_turned(self) -> Bool { @height > @width }
+
+pub fn Camera.rotation(self) -> F64 {
+  if @is_turned() { -pi / 2.0 } else { 0.0 }
+}
+
+pub fn Camera.to_screen(self, point: Point) -> Point {
+  (east, south) = ((point.x - @center.x) * @scale, (point.y - @center.y) * @scale)
+  (x, y) = if @is_turned() { (south, -east) } else { (east, south) }
+  Point { x: @width / 2.0 + x, y: @height / 2.0 + y }
+}
+
+// The northwest and southeast corners of what's on the screen.
+pub fn Camera.corners(self) -> (Point, Point) {
+  (x, y) = (max(@width, @height) / 2.0 / @scale, min(@width, @height) / 2.0 / @scale)
+  (Point { x: @center.x - x, y: @center.y - y }, Point { x: @center.x + x, y: @center.y + y })
+}
