@@ -9,7 +9,7 @@ fn animate(canvas: HTMLCanvasElement) {
     now = await Window.next_frame()
     game.pass_time((now - last_frame) / 1000.0)
     last_frame = now
-    scene.draw(canvas, game.round)
+    scene.draw(canvas, game.round, 1.0 - game.tick_share)
   }
 }
 

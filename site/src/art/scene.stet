@@ -1,10 +1,14 @@
 // Puts one frame of the picture together.
 import browser
 import ../rules/round { Round }
-import ../rules/units { to_meters }
+import ../rules/units { second, to_meters }
+import ../rules/traffic { Traffic }
 import ../rules/week { Day }
 import ./backdrop { Backdrop }
-import ./brush { Pen, slab }
+import ./brush { Pen, placed, slab }
+import ./cars { draw_blinker, draw_car }
+import ./figures { car_figures, lagging, oncoming_poses, truck_pose }
+import ./garbage_truck { draw_truck }
 import ./camera { Camera, follow }
 import ./palette { palette_for }
 import ./road { draw_road }
@@ -14,13 +18,14 @@ pub type Scene { day: Day, backdrop: Backdrop = Backdrop(0.0) }
 
 pub fn Scene.new(round: Round) -> Scene { Scene { day: round.day } }
 
-pub fn Scene.draw(edit self, canvas: HTMLCanvasElement, round: Round) {
+pub fn Scene.draw(edit self, canvas: HTMLCanvasElement, round: Round, lag: F64) {
   pen = canvas.get_context("2d") else return
   (width, height) = (F64(canvas.client_width), F64(canvas.client_height))
   if width == 0.0 or height == 0.0 { return }
 
   lane = round.traffic.lane
-  camera = follow(lane, to_meters(round.traffic.truck.nose), width, height)
+  camera =
+    follow(lane, lagging(round.traffic.truck.nose, round.traffic.truck.speed, lag), width, height)
   sharpness = fit(canvas, pen)
   if round.day != @day { self = Scene(round) }
   if @backdrop.pixels_per_meter != camera.scale * sharpness {
@@ -35,7 +40,26 @@ pub fn Scene.draw(edit self, canvas: HTMLCanvasElement, round: Round) {
     draw_road(tile, lane, palette)
   })
 
+  draw_vehicles(pen, round.traffic, lag)
   pen.restore()
+}
+
+fn draw_vehicles(pen: Pen, traffic: Traffic, lag: F64) {
+  seconds = (F64(traffic.now) - lag) / F64(second)
+  for number, pose in oncoming_poses(traffic, lag) {
+    draw_car(pen, :commuter, number + 2, pose, seconds)
+  }
+
+  for figure in car_figures(traffic, lag) {
+    draw_car(pen, figure.car.kind, figure.car.number, figure.pose, seconds)
+    if not figure.is_passing { continue }
+    corner = to_meters(figure.car.kind.length) / 2.0 - 0.2
+    placed(pen, figure.pose, () => {
+      for x in [-corner, corner] { draw_blinker(pen, x, -0.9, seconds) }
+    })
+  }
+
+  draw_truck(pen, truck_pose(traffic, lag), traffic.truck.tuck > 0, seconds)
 }
 
 // Gives the canvas enough pixels to be sharp, and has the pen measure in CSS pixels. Returns how

@@ -19,6 +19,8 @@ pub data Truck {
   speed: Int = 0,
   // This is 0 in the lane, and `full_tuck` on the shoulder.
   tuck: Int = 0,
+  // This is how the tuck changed in the latest tick.
+  steering: Int = 0,
 }
 
 pub type Drive = cruise | collect | tuck_in
@@ -30,7 +32,7 @@ pub fn Truck.is_parked(self) -> Bool { @speed == 0 and @tuck == full_tuck }
 // The truck one tick later.
 pub fn Truck.after(self, drive: Drive) -> Truck {
   claim @nose <= result.nose <= @nose + cruising_speed
-  claim if @is_parked() and drive == :tuck_in { result == self }
+  claim if @is_parked() and drive == :tuck_in { result.nose == @nose and result.is_parked() }
 
   wanted = match drive {
     :cruise => cruising_speed
@@ -40,5 +42,5 @@ pub fn Truck.after(self, drive: Drive) -> Truck {
 
   speed = wanted.clamp(@speed - braking, @speed + acceleration).clamp(0, cruising_speed)
   tuck = if drive == :tuck_in { min(@tuck + 1, full_tuck) } else { max(@tuck - 1, 0) }
-  Truck { nose: @nose + speed, speed, tuck }
+  Truck { nose: @nose + speed, speed, tuck, steering: tuck - @tuck }
 }

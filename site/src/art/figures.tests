@@ -1,0 +1,59 @@
+import ../rules/advice { should_yield }
+import ../rules/round { Round }
+import ../rules/week { Day }
+import ./cars { width_of }
+import ./garbage_truck { truck_width }
+
+data Outline { pose: Pose, length: F64, width: F64 }
+
+fn outlines(traffic: Traffic) -> List<Outline> {
+  cars = car_figures(traffic, 0.0).map(figure => {
+    Outline {
+      pose: figure.pose,
+      length: to_meters(figure.car.kind.length),
+      width: width_of(figure.car.kind),
+    }
+  })
+
+  oncoming = oncoming_poses(traffic, 0.0).map(pose => Outline { pose, length: 4.4, width: 2.1 })
+  cars + oncoming + [Outline { pose: truck_pose(traffic, 0.0), length: 7.0, width: truck_width }]
+}
+
+fn Outline.holds(self, point: Point) -> Bool {
+  (distance, angle) = (@pose.at.distance_to(point), @pose.at.bearing_to(point) - @pose.heading)
+  (distance * angle.cos()).abs() < @length / 2.0 and (distance * angle.sin()).abs() < @width / 2.0
+}
+
+fn Outline.touches(self, other: Outline) -> Bool {
+  if (@pose.at.x - other.pose.at.x).abs() > 9.0 { return false }
+  [-0.5, 0.0, 0.5].any(along => [-0.5, 0.0, 0.5].any(across => {
+    other.holds(@pose.moved(forward: along * @length, right: across * @width).at)
+  }))
+}
+
+fn expect_no_scrapes(traffic: Traffic) {
+  all = outlines(traffic)
+  for i, one in all {
+    for j, other in all { expect i == j or not one.touches(other) }
+  }
+}
+
+test "no two vehicles are drawn touching when the truck yields sensibly" {
+  var round = Round(each(Day.all))
+  while round.outcome() is none {
+    round.step(should_yield(round.traffic))
+    expect_no_scrapes(round.traffic)
+  }
+}
+
+test "nor however the button is pressed" (day: Day, spells: [u8; 14]) {
+  set_time_limit(120s)
+  var round = Round(day)
+  for index, ticks in spells {
+    is_holding = index % 2 == 1
+    for _ in 0..Int(ticks) * if is_holding { 1 } else { 2 } {
+      round.step(is_holding)
+      if not round.traffic.passing.is_empty() { expect_no_scrapes(round.traffic) }
+    }
+  }
+}
