@@ -67,7 +67,7 @@ pub fn oncoming_poses(traffic: Traffic, lag: F64) -> List<Pose> {
 fn straddle(lane: Lane, nose: F64, length: Int, front_offset: F64, rear_offset: F64) -> Pose {
   front = lane.pose(nose - 0.15 * to_meters(length)).moved(right: front_offset).at
   rear = lane.pose(nose - 0.85 * to_meters(length)).moved(right: rear_offset).at
-  at = Point { x: blend(front.x, rear.x, 0.5), y: blend(front.y, rear.y, 0.5) }
+  at = front.toward(rear, 0.5)
   Pose { at, heading: rear.bearing_to(front) }
 }
 

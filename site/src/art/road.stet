@@ -1,8 +1,8 @@
 // The road's surface and its shoulder. Sideways distances are meters to the right of its middle.
 import browser
-import ../rules/geometry { Point }
+import ../rules/geometry { Point, Pose }
 import ../rules/lane { Lane, hedge_offset }
-import ./brush { Pen, line }
+import ./brush { Pen, cream, ink, line, placed, slab }
 import ./palette { Palette }
 
 pub const lane_offset = 1.5
@@ -30,4 +30,15 @@ pub fn draw_road(pen: Pen, lane: Lane, palette: Palette) {
   pen.set_line_dash([1.6, 2.6])
   line(pen, "#e9e4d2", 0.16, middle)
   pen.restore()
+}
+
+pub fn draw_finish_line(pen: Pen, pose: Pose) {
+  placed(pen, pose, () => {
+    for row in 0..3 {
+      for square in 0..10 {
+        color = if (row + square) % 2 == 0 { cream } else { ink }
+        slab(pen, color, 0.6 * F64(row - 1), 0.6 * F64(square) - 2.7, 0.6, 0.6)
+      }
+    }
+  })
 }

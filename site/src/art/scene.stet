@@ -4,19 +4,21 @@ import ../rules/round { Round }
 import ../rules/units { second, to_meters }
 import ../rules/traffic { Traffic }
 import ../rules/week { Day }
-import ./backdrop { Backdrop }
-import ./brush { Pen, placed, slab }
+import ./backdrop { Backdrop, tile_reach }
+import ./brush { Pen, placed }
 import ./cars { draw_blinker, draw_car }
+import ./countryside { Countryside, countryside_for }
 import ./figures { car_figures, lagging, oncoming_poses, truck_pose }
 import ./garbage_truck { draw_truck }
 import ./camera { Camera, follow }
 import ./palette { palette_for }
-import ./road { draw_road }
+import ./road { draw_finish_line }
+import ./scenery { draw_scenery }
 
 // What's kept from one frame to the next.
-pub type Scene { day: Day, backdrop: Backdrop = Backdrop(0.0) }
+pub type Scene { day: Day, land: Countryside, backdrop: Backdrop = Backdrop(0.0) }
 
-pub fn Scene.new(round: Round) -> Scene { Scene { day: round.day } }
+pub fn Scene.new(round: Round) -> Scene { Scene { day: round.day, land: countryside_for(round) } }
 
 pub fn Scene.draw(edit self, canvas: HTMLCanvasElement, round: Round, lag: F64) {
   pen = canvas.get_context("2d") else return
@@ -35,9 +37,8 @@ pub fn Scene.draw(edit self, canvas: HTMLCanvasElement, round: Round, lag: F64) 
   pen.save()
   look_through(pen, camera)
   @backdrop.draw(pen, camera, (tile, middle) => {
-    palette = palette_for(round.day)
-    slab(tile, palette.grass, middle.x, middle.y, 40.0, 40.0)
-    draw_road(tile, lane, palette)
+    draw_scenery(tile, @land, lane, palette_for(round.day), middle, tile_reach)
+    draw_finish_line(tile, lane.pose(to_meters(round.finish_line())))
   })
 
   draw_vehicles(pen, round.traffic, lag)

@@ -6,6 +6,10 @@ pub fn Point.distance_to(self, other: Point) -> F64 { (other.x - @x).hypot(other
 
 pub fn Point.bearing_to(self, other: Point) -> F64 { (other.y - @y).atan2(other.x - @x) }
 
+pub fn Point.toward(self, other: Point, share: F64) -> Point {
+  Point { x: blend(@x, other.x, share), y: blend(@y, other.y, share) }
+}
+
 // A place, and the way that something there is facing.
 pub data Pose { at: Point, heading: F64 }
 

@@ -40,7 +40,7 @@ pub fn Lane.pose(self, meters: F64) -> Pose {
   rest = meters - F64(index)
   if rest < 0.0 or index == @meters() { return here.moved(forward: rest) }
 
-  at = Point { x: blend(here.at.x, next.at.x, rest), y: blend(here.at.y, next.at.y, rest) }
+  at = here.at.toward(next.at, rest)
   Pose { at, heading: blend(here.heading, next.heading, rest) }
 }
 

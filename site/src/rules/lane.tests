@@ -34,7 +34,7 @@ fn stays_within(lane: Lane, from: Int, to: Int, width: F64) -> Bool {
   (eye, target) = (lane.middle[from].at, lane.middle[to].at)
   List.filled_by(100, i => i).all(step => {
     share = F64(step) / 100.0
-    spot = Point { x: blend(eye.x, target.x, share), y: blend(eye.y, target.y, share) }
+    spot = eye.toward(target, share)
     lane.middle[from..to + 1].any(pose => pose.at.distance_to(spot) <= width)
   })
 }
