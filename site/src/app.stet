@@ -1,6 +1,10 @@
 import browser
 import ./art/scene { Scene }
 import ./game
+import ./input
+import ./views/cab { Cab }
+import ./views/paused { Paused }
+import ./views/scoreboard { Scoreboard }
 
 fn animate(canvas: HTMLCanvasElement) {
   var scene = Scene(game.round)
@@ -14,12 +18,25 @@ fn animate(canvas: HTMLCanvasElement) {
 }
 
 view Page() {
-  <main>
+  <main
+    class="light"
+    on.keydown={input.key_down(event)}
+    on.keyup={input.key_up(event)}
+    on.pointerup={input.pointer_up(event)}
+    on.pointercancel={input.pointer_up(event)}
+    on.contextmenu={if game.phase == :playing { event.prevent_default() }}
+  >
+    // With a handler for moves, an element hears a pointer that's let go outside the window.
     <canvas
       id="lane"
       role="img"
-      aria-label="A winding lane"
+      aria-label="A garbage truck on a winding lane, seen from above"
+      on.pointerdown={input.pointer_down(event)}
+      on.pointermove={}
       on.mount={await animate(element)}
     ></canvas>
+    <Scoreboard/>
+    <Cab/>
+    if game.phase == :paused { <Paused/> }
   </main>
 }

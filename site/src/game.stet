@@ -1,20 +1,65 @@
-// The round that's being played, and its clock.
-import ./rules/advice { should_yield }
+// The round that's being played, and what the player is doing with it.
 import ./rules/round { Round }
 import ./rules/units { second }
+import ./rules/week { Day }
 
-// A hidden or stalled tab gets no frames, and mustn't make up for all of them at once.
+// A stalled tab gets no frames, and mustn't make up for all of them at once.
 const longest_frame_seconds = 0.25
 
+pub type Phase = playing | paused
+
+// Something that's holding the button down. The truck stays tucked in until the last one lets go.
+pub type Grip = key(code: Text) | pointer(id: Int)
+
+pub var phase = Phase.playing
 pub var round = Round(:monday)
+var grips = Set<Grip>()
 
 // How much of the next tick has gone by, from 0 to 1.
 pub var tick_share = 0.0
 
+pub live is_holding = not @grips.is_empty()
+
+pub fn start(day: Day) {
+  @round = Round(day)
+  @tick_share = 0.0
+  enter(:playing)
+}
+
+pub fn pause() {
+  if @phase == :playing { enter(:paused) }
+}
+
+pub fn resume() {
+  if @phase == :paused { enter(:playing) }
+}
+
+// The page doesn't hear a key that's let go in a dialog or in another window.
+fn enter(next: Phase) {
+  @phase = next
+  @grips.clear()
+}
+
+pub fn hold(take grip: Grip) {
+  if @phase == :playing { @grips.add(grip) }
+}
+
+pub fn release(grip: Grip) { @grips.swap_remove(grip) }
+
 pub fn pass_time(seconds: F64) {
+  if @phase == :paused { return }
   @tick_share += min(seconds, longest_frame_seconds) * F64(second)
   while @tick_share >= 1.0 {
     @tick_share -= 1.0
-    @round.step(should_yield(@round.traffic))
+    tick()
+  }
+}
+
+fn tick() { @round.step(@is_holding) }
+
+task pause_when_away {
+  loop {
+    await Window.wait_for(["blur", "visibilitychange"])
+    pause()
   }
 }

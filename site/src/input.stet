@@ -1,0 +1,45 @@
+// Turns keys and pointers into moves in the game.
+import widgets/shortcuts { Command, Listener }
+import ./game
+
+pub type Shortcut = pause | restart
+
+pub const commands: List<Command<Shortcut>> = [
+  Command { id: Shortcut.pause, label: "Pause", keys: "escape" },
+  Command { id: Shortcut.restart, label: "Start again", keys: "r" },
+]
+
+var listener = Listener()
+
+fn is_hold_key(event: KeyEvent) -> Bool { event.key == " " or event.key == "ArrowDown" }
+
+pub fn key_down(event: KeyEvent) {
+  if game.phase != :playing { return }
+  if is_hold_key(event) { hold_key(event) } else { run_shortcut(event) }
+}
+
+pub fn run_shortcut(event: KeyEvent) {
+  if event.repeat { return }
+  match @listener.press(event, commands) {
+    some(:pause) => game.pause()
+    some(:restart) => game.start(game.round.day)
+    none => {}
+  }
+}
+
+pub fn hold_key(event: KeyEvent) {
+  event.prevent_default()
+  game.hold(:key(event.code))
+}
+
+pub fn key_up(event: KeyEvent) {
+  // Letting go of the space bar would otherwise click whichever button has the focus.
+  if game.phase == :playing and is_hold_key(event) { event.prevent_default() }
+  game.release(:key(event.code))
+}
+
+pub fn pointer_down(event: PointerEvent) {
+  if event.button == 0 { game.hold(:pointer(event.id)) }
+}
+
+pub fn pointer_up(event: PointerEvent) { game.release(:pointer(event.id)) }

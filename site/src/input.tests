@@ -1,0 +1,74 @@
+import test_tabs { css, wait }
+import ./helpers { figure, is_held, start_monday }
+
+with test_tabs
+
+test "holding a key stops the truck while the clock runs, and letting go drives on" {
+  key = each("space", "down")
+  tab = start_monday()
+  tab.key_down(key)
+  wait(8500ms)
+  expect is_held(tab) and figure(tab, "time") == "1:52" and figure(tab, "bins") == "0/9"
+  tab.key_up(key)
+  wait(6s)
+  expect not is_held(tab) and figure(tab, "bins") == "1/9"
+}
+
+test "a pointer holds the button or the lane, even if it slides off" {
+  target = css(each("#hold", "#lane"))
+  tab = start_monday()
+  tab.hover(target)
+  tab.pointer_down()
+  tab.point_at(css("#time"), 5.0, 5.0)
+  expect is_held(tab)
+  tab.pointer_up()
+  expect not is_held(tab)
+}
+
+test "the truck stays in until the last of several fingers and keys lets go" {
+  tab = start_monday()
+  tab.finger_down(css("#lane"), 100.0, 180.0)
+  tab.finger_down(css("#lane"), 300.0, 180.0, finger: 2)
+  tab.press("space")
+  tab.finger_up()
+  expect is_held(tab)
+  tab.cancel_touch()
+  expect not is_held(tab)
+}
+
+test "pausing stops the clock, and forgets a key that was held" {
+  tab = start_monday()
+  tab.key_down("space")
+  wait(1500ms)
+  tab.press("escape")
+  tab.key_up("space")
+  wait(5s)
+  tab.click("Carry on")
+  expect figure(tab, "time") == "1:59" and not is_held(tab)
+}
+
+test "the space bar doesn't press the pause button when that has the focus" {
+  tab = start_monday()
+  tab.click("Pause")
+  expect tab.is_visible("Tea break")
+  tab.press("escape")
+  tab.press_in("Pause", "space")
+  expect not tab.is_visible("Tea break")
+}
+
+test "leaving the tab pauses the round" {
+  tab = start_monday()
+  tab.hide()
+  wait(1m)
+  tab.show()
+  expect tab.is_visible("Tea break") and figure(tab, "time") == "2:00"
+}
+
+test "R starts the round again, paused or not" {
+  tab = start_monday()
+  wait(6s)
+  expect figure(tab, "bins") == "1/9"
+  if each(false, true) { tab.click("Pause") }
+  tab.press("r")
+  expect figure(tab, "time") == "2:00" and figure(tab, "bins") == "0/9"
+}

@@ -1,0 +1,20 @@
+import widgets/dialog
+import widgets/shortcuts
+import ../game
+import ../input
+
+pub view Paused() {
+  <dialog.Dialog
+    aria-label="Paused"
+    on.close={game.resume()}
+    on.keydown={if event.key != "Escape" { input.run_shortcut(event) }}
+  >
+    <h2>"Tea break"</h2>
+    <p>"The clock has stopped, and so has everyone behind you."</p>
+    <shortcuts.Sheet commands={input.commands}/>
+    <footer>
+      <button on.click={game.start(game.round.day)}>"Start again"</button>
+      <button class="primary" autofocus on.click={game.resume()}>"Carry on"</button>
+    </footer>
+  </dialog.Dialog>
+}

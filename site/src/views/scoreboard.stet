@@ -1,0 +1,36 @@
+// The figures along the top of the screen.
+import icons { Icon }
+import ../game
+
+const hurry_seconds = 15
+
+pub view Scoreboard() {
+  live seconds = game.round.seconds_left()
+
+  <header>
+    <hgroup class="panel">
+      <h1>{game.round.day.label}</h1>
+      <p>{game.round.day.place}</p>
+    </hgroup>
+    <div class="panel board">
+      <dl>
+        <div class.hurry={@seconds <= hurry_seconds}>
+          <dt>"Time"</dt>
+          <dd id="time">"{@seconds / 60}:{(@seconds % 60).zero_pad(2)}"</dd>
+        </div>
+        <div>
+          <dt>"Bins"</dt>
+          <dd id="bins">"{game.round.bins_collected}/{game.round.route.bins.size}"</dd>
+        </div>
+        <div><dt>"Honks"</dt><dd id="honks">"{game.round.honks()}"</dd></div>
+        <div><dt>"Following"</dt><dd id="following">"{game.round.traffic.following()}"</dd></div>
+        <div><dt>"Past"</dt><dd id="past">"{game.round.traffic.past.size}"</dd></div>
+      </dl>
+    </div>
+    <div class="tools">
+      <button class="icon panel" aria-label="Pause" on.click={game.pause()}>
+        <Icon name={icons.pause}/>
+      </button>
+    </div>
+  </header>
+}
