@@ -1,12 +1,53 @@
-import test_tabs { css, open_tab, wait }
+import test_tabs { BrowserTab, TestColor, css, wait }
 import ./art/camera { follow }
+import ./helpers { figure, start_monday }
 import ./rules/round { Round }
 
-test "the road is drawn where the lane is" with test_tabs {
-  tab = open_tab("/")
-  wait(50ms)
+with test_tabs
+
+// The color of a place on Monday's lane, when the truck's nose is `truck` meters along it.
+fn color_at(tab: BrowserTab, truck: F64, meters: F64, right: F64) -> TestColor {
   lane = Round(:monday).traffic.lane
-  spot = follow(lane, 70.0, 1280.0, 800.0).to_screen(lane.pose(120.0).moved(right: 1.5).at)
-  color = tab.color_at(css("#lane"), spot.x, spot.y)
-  expect (color.r, color.g, color.b) == (0x7b, 0x7e, 0x84)
+  box = tab.bounding_box(css("#lane"))
+  spot =
+    follow(lane, truck, box.width, box.height).to_screen(lane.pose(meters).moved(right: right).at)
+  tab.color_at(css("#lane"), spot.x, spot.y)
+}
+
+fn name_of(color: TestColor) -> Str {
+  (red, green, blue) = (color.r, color.g, color.b)
+  if (red - blue).abs() < 15 and 105 < green < 135 { return "tarmac" }
+  if green > red + 60 and green > 170 { return "green" }
+  if red > green + 80 and green > blue + 40 { return "orange" }
+  if red > blue + 65 and blue < 130 { return "amber" }
+  if red > 205 and 140 < blue < 175 { "gravel" } else { "something else" }
+}
+
+test "in a blind spot, the beam is amber and ends where the mirror says that it does" {
+  set_time_limit(120s)
+  tab = start_monday()
+  tab.key_down("space")
+  wait(8s)
+  expect figure(tab, "mirror") == "Commuter sees 36 m and wants 56 m."
+  (width, height) = each((1280, 800), (600, 1200))
+  tab.resize(width, height)
+  wait(250ms)
+
+  // The driver's nose is at 60.5 m.
+  expect name_of(color_at(tab, 70.0, 95.0, -1.5)) == "amber"
+  expect name_of(color_at(tab, 70.0, 99.0, -1.5)) == "tarmac"
+  expect name_of(color_at(tab, 70.0, 65.0, 3.5)) == "orange"
+  expect name_of(color_at(tab, 70.0, 65.0, 1.0)) == "tarmac"
+  expect name_of(color_at(tab, 70.0, 100.0, 4.1)) == "gravel"
+  if width > height { expect name_of(color_at(tab, 70.0, 154.5, 3.9)) == "green" }
+}
+
+test "a stop just before the first straight lets both commuters past without a honk" {
+  set_time_limit(120s)
+  tab = start_monday()
+  wait(14500ms)
+  expect (figure(tab, "following"), figure(tab, "past")) == ("2", "0")
+  tab.key_down("space")
+  wait(7s)
+  expect (figure(tab, "following"), figure(tab, "past"), figure(tab, "honks")) == ("0", "2", "0")
 }

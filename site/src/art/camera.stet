@@ -1,6 +1,6 @@
 // Which part of the map is on the screen.
 import math { pi }
-import ../rules/geometry { Point }
+import ../rules/geometry { Point, Pose }
 import ../rules/lane { Lane }
 
 pub data Camera {
@@ -37,6 +37,11 @@ pub fn Camera.to_screen(self, point: Point) -> Point {
   (east, south) = ((point.x - @center.x) * @scale, (point.y - @center.y) * @scale)
   (x, y) = if @is_turned() { (south, -east) } else { (east, south) }
   Point { x: @width / 2.0 + x, y: @height / 2.0 + y }
+}
+
+// A spot on the screen for a label about a vehicle. It's on the side where it hides no traffic.
+pub fn Camera.beside(self, vehicle: Pose, pixels: F64 = 15.0) -> Point {
+  @to_screen(vehicle.moved(right: 1.3 + pixels / @scale).at)
 }
 
 // The northwest and southeast corners of what's on the screen.

@@ -13,18 +13,21 @@ import ./road { lane_offset }
 
 const parked_offset = 3.5
 
-pub data Figure { car: Car, pose: Pose, is_passing: Bool = false }
+pub type Place = queuing | passing | past
+pub data Figure { car: Car, pose: Pose, place: Place }
 
 // Frames fall between ticks, so the picture is `lag` of a tick behind the rules.
 pub fn lagging(nose: Int, speed: Int, lag: F64) -> F64 { to_meters(nose) - to_meters(speed) * lag }
 
 pub fn car_figures(traffic: Traffic, lag: F64) -> List<Figure> {
-  in_lane = (traffic.past + traffic.queue).map(car => {
-    nose = lagging(car.nose, car.speed, lag)
-    Figure { car, pose: straddle(traffic.lane, nose, car.kind.length, lane_offset, lane_offset) }
-  })
+  past = traffic.past.map(car => in_lane(traffic.lane, car, :past, lag))
+  queue = traffic.queue.map(car => in_lane(traffic.lane, car, :queuing, lag))
+  past + queue + traffic.passing.map(pass => passing_figure(traffic, pass, lag))
+}
 
-  in_lane + traffic.passing.map(pass => passing_figure(traffic, pass, lag))
+fn in_lane(lane: Lane, car: Car, place: Place, lag: F64) -> Figure {
+  nose = lagging(car.nose, car.speed, lag)
+  Figure { car, pose: straddle(lane, nose, car.kind.length, lane_offset, lane_offset), place }
 }
 
 // The front of the car leads, both on the way out and on the way back in.
@@ -40,7 +43,7 @@ fn passing_figure(traffic: Traffic, pass: Pass, lag: F64) -> Figure {
   Figure {
     car,
     pose: straddle(traffic.lane, nose, car.kind.length, front_offset, rear_offset),
-    is_passing: true,
+    place: :passing,
   }
 }
 

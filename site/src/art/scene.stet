@@ -1,5 +1,6 @@
 // Puts one frame of the picture together.
 import browser
+import ../rules/advice { outlook }
 import ../rules/round { Round }
 import ../rules/units { second, to_meters }
 import ../rules/traffic { Traffic }
@@ -11,6 +12,7 @@ import ./countryside { Countryside, countryside_for }
 import ./figures { car_figures, lagging, oncoming_poses, truck_pose }
 import ./garbage_truck { draw_truck }
 import ./camera { Camera, follow }
+import ./guides { draw_good_spots, draw_mood, draw_sight }
 import ./palette { palette_for }
 import ./road { draw_finish_line }
 import ./scenery { draw_scenery }
@@ -41,8 +43,18 @@ pub fn Scene.draw(edit self, canvas: HTMLCanvasElement, round: Round, lag: F64) 
     draw_finish_line(tile, lane.pose(to_meters(round.finish_line())))
   })
 
+  draw_guides(pen, round.traffic, lag)
   draw_vehicles(pen, round.traffic, lag)
   pen.restore()
+
+  for figure in car_figures(round.traffic, lag) {
+    if figure.place == :queuing { draw_mood(pen, figure.car, camera.beside(figure.pose)) }
+  }
+}
+
+fn draw_guides(pen: Pen, traffic: Traffic, lag: F64) {
+  if traffic.queue.first() is some(driver) { draw_good_spots(pen, traffic, driver) }
+  if outlook(traffic) is some(view) { draw_sight(pen, traffic.lane, view, lag) }
 }
 
 fn draw_vehicles(pen: Pen, traffic: Traffic, lag: F64) {
@@ -53,7 +65,7 @@ fn draw_vehicles(pen: Pen, traffic: Traffic, lag: F64) {
 
   for figure in car_figures(traffic, lag) {
     draw_car(pen, figure.car.kind, figure.car.number, figure.pose, seconds)
-    if not figure.is_passing { continue }
+    if figure.place != :passing { continue }
     corner = to_meters(figure.car.kind.length) / 2.0 - 0.2
     placed(pen, figure.pose, () => {
       for x in [-corner, corner] { draw_blinker(pen, x, -0.9, seconds) }

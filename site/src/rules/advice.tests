@@ -27,6 +27,15 @@ test "a driver pulls out at just those spots that the advice calls good" {
   expect 10 < passes < 80
 }
 
+test "a tractor's stretch of good shoulder ends sooner than a roadster's" {
+  // The view ends with the lane, at 200 m, and the driver's nose is 9.5 m behind the truck's.
+  lane = Lane([:straight(200)], 120)
+  stretches = [Kind.tractor, Kind.roadster].map(
+    kind => good_stretches(lane, Car { number: 0, kind, nose: 0 }, 100 * meter)
+  )
+  expect stretches == [[(30, 132)], [(30, 160)]]
+}
+
 test "the advice blames an oncoming car when it's all that is in the way" {
   traffic = parked_at(Lane([:straight(400)], 120), 100 * meter, :commuter, oncoming: [
     Oncoming { start: 200 * meter },
@@ -55,7 +64,7 @@ table good_stops(day: Day) -> List<Int> {
   :monday    => [149, 300, 459]
   :tuesday   => [229, 364, 475]
   :wednesday => [109, 308, 467]
-  :thursday  => [189, 316, 459, 514]
+  :thursday  => [205, 324, 459, 514]
   :friday    => [149, 276, 411, 522]
 }
 

@@ -4,13 +4,13 @@ import ./units { meter, meters_per_second, second }
 // Lengths are in millimeters, top speeds in millimeters a tick, and patience in ticks. A vehicle's
 // acceleration is the speed that it can gain in one tick.
 pub table Kind | label: Str      | length: Int | top_speed: Int | acceleration: Int | patience: Int {
-  commuter     | "Commuter"      | 4200        | 750            | 10                | 200
-  roadster     | "Roadster"      | 4200        | 950            | 20                | 110
-  van          | "Delivery van"  | 5200        | 700            | 7                 | 160
-  tractor      | "Tractor"       | 8000        | 520            | 4                 | 400
-  wedding_car  | "Wedding car"   | 5200        | 700            | 8                 | 260
-  guest        | "Wedding guest" | 4000        | 750            | 10                | 240
-  wedding_bus  | "Wedding bus"   | 7600        | 620            | 6                 | 280
+  commuter     | "Commuter"      | 4200        | 750            | 10                | 260
+  roadster     | "Roadster"      | 4200        | 950            | 20                | 160
+  van          | "Delivery van"  | 5200        | 700            | 7                 | 220
+  tractor      | "Tractor"       | 8000        | 520            | 4                 | 440
+  wedding_car  | "Wedding car"   | 5200        | 700            | 8                 | 320
+  guest        | "Wedding guest" | 4000        | 750            | 10                | 300
+  wedding_bus  | "Wedding bus"   | 7600        | 620            | 6                 | 340
 }
 
 // The space that a driver leaves to the vehicle in front when they're both standing.

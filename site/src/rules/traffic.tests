@@ -34,7 +34,7 @@ test "a calm commuter wants 45.3 m and 10 to spare" {
 
 test "a commuter who has been kept waiting takes a gap that a calm one wouldn't" {
   var traffic = parked_with([:commuter], 48)
-  run(edit traffic, :cruise, 11 * second)
+  run(edit traffic, :cruise, 14 * second)
   expect traffic.past.is_empty() and traffic.passing.is_empty()
   run(edit traffic, :tuck_in, 6 * second)
   expect traffic.past.size == 1

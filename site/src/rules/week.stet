@@ -75,8 +75,8 @@ const harvest_hill = Route {
   ],
   oncoming: [260, 720, 1350],
   seconds: 120,
-  three_star_honks: 8,
-  two_star_honks: 22,
+  three_star_honks: 6,
+  two_star_honks: 20,
 }
 
 const market_road = Route {
@@ -94,9 +94,9 @@ const market_road = Route {
     Arrival { at: 420, kinds: [:van, :roadster] },
   ],
   oncoming: [150, 255, 280, 305, 520, 545, 660, 690, 900, 930, 1040, 1065, 1090, 1115, 1400],
-  seconds: 120,
-  three_star_honks: 4,
-  two_star_honks: 18,
+  seconds: 118,
+  three_star_honks: 3,
+  two_star_honks: 15,
 }
 
 const misty_bottom = Route {
@@ -118,8 +118,8 @@ const misty_bottom = Route {
   ],
   oncoming: [200, 480, 800, 1180],
   seconds: 112,
-  three_star_honks: 10,
-  two_star_honks: 24,
+  three_star_honks: 6,
+  two_star_honks: 20,
 }
 
 const church_lane = Route {
@@ -137,7 +137,7 @@ const church_lane = Route {
     Arrival { at: 420, kinds: [:wedding_car, :guest, :guest, :wedding_bus, :guest, :guest] },
   ],
   oncoming: [190, 440, 840, 1500],
-  seconds: 134,
-  three_star_honks: 5,
+  seconds: 135,
+  three_star_honks: 4,
   two_star_honks: 18,
 }

@@ -1,0 +1,71 @@
+// The marks that show what the drivers are thinking.
+import browser
+import math { tau }
+import ../rules/advice { Outlook, good_stretches }
+import ../rules/car { Car }
+import ../rules/geometry { Point }
+import ../rules/lane { Lane }
+import ../rules/traffic { Traffic }
+import ../rules/units { to_meters }
+import ./brush { Pen, cream, disc, ink, line, placed, polygon, segment }
+import ./figures { lagging }
+import ./road { shoulder_offset, strip }
+
+const go_green = "#2fcf7a"
+const wait_amber = "#ffc933"
+
+// Paints the shoulder green wherever the truck's cab could stop to give this driver enough view.
+pub fn draw_good_spots(pen: Pen, traffic: Traffic, driver: Car) {
+  lane = traffic.lane
+  for (first, last) in good_stretches(lane, driver, traffic.truck.nose) {
+    polygon(
+      pen,
+      go_green,
+      band(lane, F64(first), F64(last), shoulder_offset - 0.85, shoulder_offset + 0.85),
+    )
+    for spot in first + 1..last {
+      if spot % 3 != 0 { continue }
+      placed(pen, lane.pose(F64(spot)).moved(right: shoulder_offset), () => {
+        for y in [-0.45, 0.45] { segment(pen, cream, 0.2, (-0.25, y), (0.25, 0.0)) }
+      })
+    }
+  }
+}
+
+// Lights up the road that the driver can see, and marks how far it has to reach.
+pub fn draw_sight(pen: Pen, lane: Lane, view: Outlook, lag: F64) {
+  eye = lagging(view.driver.nose, view.driver.speed, lag)
+  beam = if view.is_clear() { "rgb(100 255 170 / 0.62)" } else { "rgb(255 228 110 / 0.62)" }
+  polygon(pen, beam, band(lane, eye, eye + to_meters(view.sees), -2.7, -0.3))
+  placed(pen, lane.pose(eye + to_meters(view.wants)), () => {
+    segment(pen, ink, 0.6, (0.0, -0.3), (0.0, -3.6))
+    disc(pen, ink, 0.0, -3.8, 0.85)
+    segment(pen, cream, 0.3, (0.0, -0.3), (0.0, -3.6))
+    disc(pen, if view.is_clear() { go_green } else { wait_amber }, 0.0, -3.8, 0.68)
+  })
+}
+
+fn band(lane: Lane, from: F64, to: F64, left: F64, right: F64) -> List<Point> {
+  strip(lane, from, to, left) + strip(lane, from, to, right).reversed()
+}
+
+// A face whose smile fades as the ring around it runs down. This is drawn in pixels.
+pub fn draw_mood(pen: Pen, car: Car, at: Point) {
+  calm = F64(car.patience_left()) / F64(car.kind.patience)
+  disc(pen, ink, at.x, at.y, 13.0)
+  pen.stroke_style = cream
+  pen.line_width = 2.2
+  pen.begin_path()
+  pen.arc(at.x, at.y, 11.0, -tau / 4.0, tau * (calm - 0.25))
+  pen.stroke()
+
+  disc(pen, "hsl({4.0 + 110.0 * calm} 90% 64%)", at.x, at.y, 9.0)
+  for x in [-3.0, 3.0] { disc(pen, ink, at.x + x, at.y - 2.2, 1.25) }
+  smile = 2.0 * calm - 1.0
+  mouth = [-1.0, -0.5, 0.0, 0.5, 1.0].map(x => Point {
+    x: at.x + 3.8 * x,
+    y: at.y + 3.6 + smile * (1.2 - 2.4 * x * x),
+  })
+
+  line(pen, ink, 1.5, mouth)
+}
