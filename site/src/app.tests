@@ -51,3 +51,11 @@ test "a stop just before the first straight lets both commuters past without a h
   wait(7s)
   expect (figure(tab, "following"), figure(tab, "past"), figure(tab, "honks")) == ("0", "2", "0")
 }
+
+test "a bin waits, full, at the first gate" {
+  tab = start_monday()
+  tab.key_down("space")
+  tab.resize(1280, 800)
+  wait(250ms)
+  expect color_at(tab, 70.0, 88.17, 5.55) == TestColor { r: 0xf1, g: 0xf3, b: 0xec, a: 255 }
+}

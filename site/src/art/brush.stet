@@ -47,6 +47,14 @@ fn trace_path(pen: Pen, points: [Point]) {
   for point in points { pen.line_to(point.x, point.y) }
 }
 
+pub fn write(pen: Pen, color: Str, size: Int, text: Str, x: F64, y: F64) {
+  pen.font = "800 {size}px ui-rounded, 'Trebuchet MS', Arial, sans-serif"
+  pen.text_align = :center
+  pen.text_baseline = :middle
+  pen.fill_style = color
+  pen.fill_text(text, x, y)
+}
+
 // Draws with the origin at the pose, and x pointing the way that it faces.
 pub fn placed(pen: Pen, pose: Pose, draw: fn()) {
   pen.save()

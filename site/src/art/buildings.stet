@@ -1,7 +1,7 @@
 // The buildings along the lane. Each one's pose faces along the road.
 import browser
 import ../rules/geometry { Point, Pose }
-import ./brush { Pen, cream, disc, ink, placed, polygon, segment, shadow, shadow_of, slab }
+import ./brush { Pen, cream, disc, ink, placed, polygon, segment, shadow, shadow_of, slab, write }
 import ./palette { Palette }
 
 const gravel = "#d9c9a0"
@@ -36,12 +36,7 @@ pub fn draw_depot(pen: Pen, pose: Pose) {
   })
 
   draw_roof(pen, pose.moved(right: 3.0), "#ee8a3c", 16.0, 8.0)
-  placed(pen, pose, () => {
-    pen.font = "800 3px sans-serif"
-    pen.text_align = :center
-    pen.fill_style = cream
-    pen.fill_text("DEPOT", 0, 2.1)
-  })
+  placed(pen, pose, () => write(pen, cream, 3, "DEPOT", 0.0, 1.1))
 }
 
 pub fn draw_church(pen: Pen, pose: Pose) {

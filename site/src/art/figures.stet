@@ -8,7 +8,7 @@ import ../rules/oncoming { oncoming_length }
 import ../rules/pass { Pass, oncoming_speed }
 import ../rules/traffic { Traffic }
 import ../rules/truck { full_tuck, truck_length }
-import ../rules/units { to_meters }
+import ../rules/units { second, to_meters }
 import ./road { lane_offset }
 
 const parked_offset = 3.5
@@ -18,6 +18,11 @@ pub data Figure { car: Car, pose: Pose, place: Place }
 
 // Frames fall between ticks, so the picture is `lag` of a tick behind the rules.
 pub fn lagging(nose: Int, speed: Int, lag: F64) -> F64 { to_meters(nose) - to_meters(speed) * lag }
+
+// How many seconds before the picture a tick was.
+pub fn age_of(tick: Int, traffic: Traffic, lag: F64) -> F64 {
+  (F64(traffic.now - tick) - lag) / F64(second)
+}
 
 pub fn car_figures(traffic: Traffic, lag: F64) -> List<Figure> {
   past = traffic.past.map(car => in_lane(traffic.lane, car, :past, lag))

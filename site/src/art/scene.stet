@@ -2,14 +2,16 @@
 import browser
 import ../rules/advice { outlook }
 import ../rules/round { Round }
-import ../rules/units { second, to_meters }
+import ../rules/units { to_meters }
 import ../rules/traffic { Traffic }
 import ../rules/week { Day }
 import ./backdrop { Backdrop, tile_reach }
+import ./bins { draw_bins }
 import ./brush { Pen, placed }
 import ./cars { draw_blinker, draw_car }
 import ./countryside { Countryside, countryside_for }
-import ./figures { car_figures, lagging, oncoming_poses, truck_pose }
+import ./effects { draw_confetti, draw_fog, draw_voices }
+import ./figures { age_of, car_figures, lagging, oncoming_poses, truck_pose }
 import ./garbage_truck { draw_truck }
 import ./camera { Camera, follow }
 import ./guides { draw_good_spots, draw_mood, draw_sight }
@@ -45,11 +47,23 @@ pub fn Scene.draw(edit self, canvas: HTMLCanvasElement, round: Round, lag: F64) 
 
   draw_guides(pen, round.traffic, lag)
   draw_vehicles(pen, round.traffic, lag)
+  draw_bins(pen, round, lag)
+  draw_confetti(pen, round, lag)
   pen.restore()
+  draw_overlay(pen, round, camera, lag)
+}
 
-  for figure in car_figures(round.traffic, lag) {
+fn draw_overlay(pen: Pen, round: Round, camera: Camera, lag: F64) {
+  if round.route.is_foggy() {
+    draw_fog(pen, camera, truck_pose(round.traffic, lag).at, F64(round.route.visibility))
+  }
+
+  figures = car_figures(round.traffic, lag)
+  for figure in figures {
     if figure.place == :queuing { draw_mood(pen, figure.car, camera.beside(figure.pose)) }
   }
+
+  draw_voices(pen, round, figures, camera, lag)
 }
 
 fn draw_guides(pen: Pen, traffic: Traffic, lag: F64) {
@@ -58,7 +72,7 @@ fn draw_guides(pen: Pen, traffic: Traffic, lag: F64) {
 }
 
 fn draw_vehicles(pen: Pen, traffic: Traffic, lag: F64) {
-  seconds = (F64(traffic.now) - lag) / F64(second)
+  seconds = age_of(0, traffic, lag)
   for number, pose in oncoming_poses(traffic, lag) {
     draw_car(pen, :commuter, number + 2, pose, seconds)
   }

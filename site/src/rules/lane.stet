@@ -12,14 +12,13 @@ pub type Lane {
   // Each of these lists has an entry for every meter of the lane.
   middle: List<Pose>,
   sight_meters: List<Int>,
-  // The weather lets nobody see more meters than this.
-  pub readonly visibility: Int,
 }
 
+// The weather lets nobody see more meters than `visibility`.
 pub fn Lane.new(stretches: [Stretch], visibility: Int) -> Lane {
   middle = survey(stretches)
   sight_meters = List.filled_by(middle.size, from => look_along(middle, from, visibility))
-  Lane { middle, sight_meters, visibility }
+  Lane { middle, sight_meters }
 }
 
 pub fn Lane.meters(self) -> Int { @middle.size - 1 }

@@ -15,9 +15,11 @@ pub fn Day.next(self) -> Day? { Day.all.get(Int(self) + 1) }
 // These vehicles turn into the lane when the truck has got this far.
 pub data Arrival { at: Int, kinds: List<Kind> }
 
+const clear_visibility = 120
+
 pub data Route {
   stretches: List<Stretch>,
-  visibility: Int = 120,
+  visibility: Int = clear_visibility,
   bins: List<Int>,
   arrivals: List<Arrival>,
   // This is where each oncoming car is when the round starts.
@@ -28,6 +30,8 @@ pub data Route {
   three_star_honks: Int,
   two_star_honks: Int,
 }
+
+pub fn Route.is_foggy(self) -> Bool { @visibility < clear_visibility }
 
 pub fn Day.route(self) -> Route {
   match self {

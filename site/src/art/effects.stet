@@ -1,0 +1,117 @@
+// Honks, thanks, confetti and fog. Each is worked out from the round's events and its clock, so
+// there's nothing here to update or to reset.
+import browser
+import math { tau }
+import ../rules/car { Kind }
+import ../rules/geometry { Point, Pose }
+import ../rules/round { Round }
+import ../rules/units { to_meters }
+import ./brush { Pen, cream, ink, line, placed, polygon, slab, write }
+import ./camera { Camera }
+import ./figures { Figure, age_of, ease }
+
+const shout_seconds = 1.1
+const thanks_seconds = 1.3
+const confetti_seconds = 5.0
+const confetti_colors: List<Text> = ["#f0699b", "#ffffff", "#ffd83d", "#8fd3ff", "#c3a2ff"]
+
+table voice(kind: Kind) -> (Str, Str) {
+  :commuter    => ("HONK!", "Thanks!")
+  :roadster    => ("BEEP!", "Ciao!")
+  :van         => ("HONK!", "Cheers!")
+  :tractor     => ("PARP!", "Ta!")
+  :wedding_car => ("AWOOGA!", "We do!")
+  :guest       => ("TOOT!", "Woo!")
+  :wedding_bus => ("BWAAP!", "Hooray!")
+}
+
+// These are drawn in pixels, so that they're upright and legible on any screen.
+pub fn draw_voices(pen: Pen, round: Round, figures: [Figure], camera: Camera, lag: F64) {
+  for event in round.events {
+    age = age_of(event.tick, round.traffic, lag)
+    if age > max(shout_seconds, thanks_seconds) { continue }
+    car = match event.what {
+      :honked(driver) | :passed(driver) => driver
+      :collected(_) => continue
+    }
+
+    figure =
+      figures.first_where(other => other.car.number == car.number) else panic("no car is lost")
+    (honk, thanks) = voice(car.kind)
+    if event.what is :honked(_) {
+      at = camera.to_screen(figure.pose.moved(right: -4.0 - 22.0 / camera.scale).at)
+      tilt = 0.12 * F64(event.tick % 3 - 1)
+      pop_up(pen, Pose { at, heading: tilt }, age / shout_seconds, () => draw_shout(pen, honk))
+    } else {
+      at = camera.beside(figure.pose, pixels: 36.0)
+      pop_up(pen, Pose { at, heading: 0.0 }, age / thanks_seconds, () => draw_thanks(pen, thanks))
+    }
+  }
+}
+
+// Grows as `progress` leaves 0, and shrinks away as it nears 1.
+fn pop_up(pen: Pen, pose: Pose, progress: F64, draw: fn()) {
+  size = ease(progress * 9.0) * ease((1.0 - progress) * 7.0)
+  placed(pen, pose, () => {
+    pen.scale(size, size)
+    draw()
+  })
+}
+
+fn draw_shout(pen: Pen, word: Str) {
+  half_width = 20.0 + 5.5 * F64(word.size)
+  burst = List.filled_by(25, i => {
+    (angle, reach) = (tau * F64(i) / 24.0, if i % 2 == 0 { 1.0 } else { 0.74 })
+    Point { x: half_width * reach * angle.cos(), y: 26.0 * reach * angle.sin() }
+  })
+
+  polygon(pen, "#ffd83d", burst)
+  line(pen, ink, 2.0, burst)
+  write(pen, "#b3261a", 15, word, 0.0, 1.0)
+}
+
+fn draw_thanks(pen: Pen, word: Str) {
+  width = 20.0 + 7.0 * F64(word.size)
+  slab(pen, ink, 0.0, 0.0, width + 3.0, 27.0, corner: 13.5)
+  slab(pen, cream, 0.0, 0.0, width, 24.0, corner: 12.0)
+  write(pen, ink, 13, word, 0.0, 1.0)
+}
+
+// The wedding party throws confetti as it gets past.
+pub fn draw_confetti(pen: Pen, round: Round, lag: F64) {
+  for event in round.events {
+    :passed(car) = event.what else continue
+    age = age_of(event.tick, round.traffic, lag)
+    if car.kind is :wedding_car | :guest | :wedding_bus and 0.0 < age < confetti_seconds {
+      draw_handful(pen, round.traffic.lane.pose(to_meters(car.tail())), age, F64(car.number))
+    }
+  }
+}
+
+fn draw_handful(pen: Pen, thrown: Pose, age: F64, seed: F64) {
+  spread = 1.0 - (-2.2 * age).exp()
+  size = 0.5 * ease(confetti_seconds - age)
+  middle = thrown.moved(forward: 5.0 * spread).at
+  for piece in 0..45 {
+    // Turning by the golden angle scatters the pieces evenly.
+    flight = Pose { at: middle, heading: 2.4 * F64(piece) + seed }.moved(
+      forward: 1.3 * F64(piece).sqrt() * spread
+    )
+    color = confetti_colors[piece % confetti_colors.size]
+    placed(
+      pen,
+      Pose { ..flight, heading: flight.heading + 9.0 * spread },
+      () => slab(pen, color, 0.0, 0.0, size, 0.55 * size),
+    )
+  }
+}
+
+// The fog closes in this many meters from the truck. It's drawn in pixels.
+pub fn draw_fog(pen: Pen, camera: Camera, truck: Point, meters: F64) {
+  (at, radius) = (camera.to_screen(truck), meters * camera.scale)
+  fog = pen.create_radial_gradient(at.x, at.y, 0.3 * radius, at.x, at.y, 1.1 * radius)
+  fog.add_color_stop(0, "rgb(226 234 232 / 0.1)")
+  fog.add_color_stop(1, "rgb(226 234 232 / 0.9)")
+  pen.fill_style = fog
+  pen.fill_rect(0, 0, camera.width, camera.height)
+}
