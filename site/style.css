@@ -39,3 +39,16 @@ h1, h2 { font-weight: 800 }
 
 dialog::backdrop { background: rgb(24 44 40 / 0.35); backdrop-filter: none }
 dialog h2 { font-size: 1.7rem }
+
+button.big {
+  height: 60px;
+  margin-bottom: 5px;
+  gap: 12px;
+  border: 2px solid var(--ink);
+  border-radius: 18px;
+  background: var(--orange);
+  box-shadow: 0 5px 0 var(--ink);
+  color: var(--ink);
+  font-size: 1.25rem;
+  font-weight: 800;
+}

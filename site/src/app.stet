@@ -1,9 +1,12 @@
 import browser
+import ./art/camera { Subject }
 import ./art/scene { Scene }
 import ./game
 import ./input
 import ./views/cab { Cab }
+import ./views/menu { Menu }
 import ./views/paused { Paused }
+import ./views/report { Report }
 import ./views/scoreboard { Scoreboard }
 
 fn animate(canvas: HTMLCanvasElement) {
@@ -13,7 +16,8 @@ fn animate(canvas: HTMLCanvasElement) {
     now = await Window.next_frame()
     game.pass_time((now - last_frame) / 1000.0)
     last_frame = now
-    scene.draw(canvas, game.round, 1.0 - game.tick_share)
+    subject = if game.phase == :menu { Subject.procession } else { Subject.road_ahead }
+    scene.draw(canvas, game.round, subject, 1.0 - game.tick_share)
   }
 }
 
@@ -35,8 +39,13 @@ view Page() {
       on.pointermove={}
       on.mount={await animate(element)}
     ></canvas>
-    <Scoreboard/>
-    <Cab/>
+    if game.phase == :menu {
+      <Menu/>
+    } else {
+      <Scoreboard/>
+      <Cab/>
+    }
+    if game.phase == :finished { <Report/> }
     if game.phase == :paused { <Paused/> }
   </main>
 }

@@ -1,24 +1,37 @@
 // The round that's being played, and what the player is doing with it.
+import ./rules/advice { should_yield }
 import ./rules/round { Round }
-import ./rules/units { second }
+import ./rules/units { meter, second }
 import ./rules/week { Day }
 
 // A stalled tab gets no frames, and mustn't make up for all of them at once.
 const longest_frame_seconds = 0.25
 
-pub type Phase = playing | paused
+pub type Phase = menu | playing | paused | finished
 
 // Something that's holding the button down. The truck stays tucked in until the last one lets go.
 pub type Grip = key(code: Text) | pointer(id: Int)
 
-pub var phase = Phase.playing
-pub var round = Round(:monday)
+pub var phase = Phase.menu
+pub var round = demonstration(:monday)
 var grips = Set<Grip>()
 
 // How much of the next tick has gone by, from 0 to 1.
 pub var tick_share = 0.0
 
 pub live is_holding = not @grips.is_empty()
+
+// The round behind the menu opens with a procession that has had time to build up.
+fn demonstration(day: Day) -> Round {
+  var shown = Round(day)
+  while shown.outcome() is none and shown.traffic.truck.nose < 420 * meter { shown.step(false) }
+  shown
+}
+
+pub fn show_menu(day: Day) {
+  @round = demonstration(day)
+  enter(:menu)
+}
 
 pub fn start(day: Day) {
   @round = Round(day)
@@ -47,15 +60,25 @@ pub fn hold(take grip: Grip) {
 pub fn release(grip: Grip) { @grips.swap_remove(grip) }
 
 pub fn pass_time(seconds: F64) {
-  if @phase == :paused { return }
+  if @phase is :paused | :finished { return }
+  if @phase == :menu and Window.matches_media("(prefers-reduced-motion: reduce)") { return }
   @tick_share += min(seconds, longest_frame_seconds) * F64(second)
   while @tick_share >= 1.0 {
     @tick_share -= 1.0
-    tick()
+    if @phase == :menu { demonstrate() }
+    if @phase == :playing { play_tick() }
   }
 }
 
-fn tick() { @round.step(@is_holding) }
+fn demonstrate() {
+  @round.step(should_yield(@round.traffic))
+  if @round.outcome() is not none { @round = Round(@round.day) }
+}
+
+fn play_tick() {
+  @round.step(@is_holding)
+  if @round.outcome() is not none { enter(:finished) }
+}
 
 task pause_when_away {
   loop {

@@ -1,10 +1,17 @@
-import test_tabs { BrowserTab, css, open_tab }
+import test_tabs { BrowserTab, css, open_blank_tab }
 
-// Opens the page and starts Monday's round. A small window and few frames keep the tests quick.
-pub fn start_monday() -> BrowserTab {
-  tab = open_tab("/")
+// A small window and few frames keep the tests quick.
+pub fn open_menu() -> BrowserTab {
+  tab = open_blank_tab()
   tab.resize(480, 360)
   tab.set_frame_rate(4)
+  tab.visit("/")
+  tab
+}
+
+pub fn start_monday() -> BrowserTab {
+  tab = open_menu()
+  tab.click("Start Monday's round")
   tab
 }
 

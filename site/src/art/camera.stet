@@ -11,9 +11,26 @@ pub data Camera {
   scale: F64,
 }
 
+pub type Subject = road_ahead | procession
+
+// How many meters ahead of the truck the middle of the screen is. The procession is framed to
+// show beside the menu, or above it.
+table lead_for(subject: Subject, is_tall: Bool) -> F64 {
+  :road_ahead | false => 20.0
+  :road_ahead | true  => 10.0
+  :procession | false => -6.0
+  :procession | true  => -58.0
+}
+
 // Frames the queue behind the truck and the road in front of it.
-pub fn follow(lane: Lane, truck_meters: F64, width: F64, height: F64) -> Camera {
-  lead = if height > width { 12.0 } else { 20.0 }
+pub fn follow(
+  lane: Lane,
+  truck_meters: F64,
+  width: F64,
+  height: F64,
+  subject: Subject = :road_ahead,
+) -> Camera {
+  lead = lead_for(subject, height > width)
   spots = List.filled_by(23, i => lane.pose(truck_meters + lead + 5.0 * F64(i - 11)).at)
   count = F64(spots.size)
   center = Point { x: spots.sum(spot => spot.x) / count, y: spots.sum(spot => spot.y) / count }

@@ -39,7 +39,9 @@ pub fn draw_voices(pen: Pen, round: Round, figures: [Figure], camera: Camera, la
       figures.first_where(other => other.car.number == car.number) else panic("no car is lost")
     (honk, thanks) = voice(car.kind)
     if event.what is :honked(_) {
-      at = camera.to_screen(figure.pose.moved(right: -4.0 - 22.0 / camera.scale).at)
+      // A honk from the far end of the queue shows at the edge of the screen.
+      spot = camera.to_screen(figure.pose.moved(right: -4.0 - 22.0 / camera.scale).at)
+      at = Point { x: max(40.0, spot.x), y: min(spot.y, camera.height - 30.0) }
       tilt = 0.12 * F64(event.tick % 3 - 1)
       pop_up(pen, Pose { at, heading: tilt }, age / shout_seconds, () => draw_shout(pen, honk))
     } else {

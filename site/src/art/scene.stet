@@ -13,7 +13,7 @@ import ./countryside { Countryside, countryside_for }
 import ./effects { draw_confetti, draw_fog, draw_voices }
 import ./figures { age_of, car_figures, lagging, oncoming_poses, truck_pose }
 import ./garbage_truck { draw_truck }
-import ./camera { Camera, follow }
+import ./camera { Camera, Subject, follow }
 import ./guides { draw_good_spots, draw_mood, draw_sight }
 import ./palette { palette_for }
 import ./road { draw_finish_line }
@@ -24,14 +24,19 @@ pub type Scene { day: Day, land: Countryside, backdrop: Backdrop = Backdrop(0.0)
 
 pub fn Scene.new(round: Round) -> Scene { Scene { day: round.day, land: countryside_for(round) } }
 
-pub fn Scene.draw(edit self, canvas: HTMLCanvasElement, round: Round, lag: F64) {
+pub fn Scene.draw(edit self, canvas: HTMLCanvasElement, round: Round, subject: Subject, lag: F64) {
   pen = canvas.get_context("2d") else return
   (width, height) = (F64(canvas.client_width), F64(canvas.client_height))
   if width == 0.0 or height == 0.0 { return }
 
   lane = round.traffic.lane
-  camera =
-    follow(lane, lagging(round.traffic.truck.nose, round.traffic.truck.speed, lag), width, height)
+  camera = follow(
+    lane,
+    lagging(round.traffic.truck.nose, round.traffic.truck.speed, lag),
+    width,
+    height,
+    subject: subject,
+  )
   sharpness = fit(canvas, pen)
   if round.day != @day { self = Scene(round) }
   if @backdrop.pixels_per_meter != camera.scale * sharpness {

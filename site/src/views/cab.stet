@@ -14,6 +14,7 @@ pub view Cab() {
     </p>
     <button
       id="hold"
+      class="big"
       autofocus
       aria-label="Hold to pull over"
       aria-pressed={game.is_holding}

@@ -13,6 +13,7 @@ pub view Paused() {
     <p>"The clock has stopped, and so has everyone behind you."</p>
     <shortcuts.Sheet commands={input.commands}/>
     <footer>
+      <button class="ghost" on.click={game.show_menu(game.round.day)}>"Menu"</button>
       <button on.click={game.start(game.round.day)}>"Start again"</button>
       <button class="primary" autofocus on.click={game.resume()}>"Carry on"</button>
     </footer>

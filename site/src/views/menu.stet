@@ -1,0 +1,41 @@
+// The first screen: how to play, and which day to drive.
+import ../game
+import ../rules/week { Day }
+
+pub view Menu() {
+  live chosen = game.round.day
+
+  <section class="panel">
+    <h1><small>"The "</small>"Garbage Truck Parade"</h1>
+    <ul class="how">
+      <li>
+        <span class="key" aria-hidden="true"></span>
+        <p><b>"Hold"</b>" Space or the screen to pull over. The clock keeps running."</p>
+      </li>
+      <li>
+        <span class="shoulder" aria-hidden="true">"›››"</span>
+        <p><b>"Stop where the green begins,"</b>" so drivers can see down the straight."</p>
+      </li>
+      <li>
+        <span class="honk" aria-hidden="true">"HONK"</span>
+        <p><b>"Reach the depot in time,"</b>" with as few honks as you can."</p>
+      </li>
+    </ul>
+    <div class="week" role="group" aria-label="Day">
+      for day in Day.all {
+        <button
+          class="plain"
+          aria-label={day.label}
+          aria-pressed={day == @chosen}
+          on.click={game.show_menu(day)}
+        >
+          <b>{day.label.first_bytes(3)}</b>
+        </button>
+      }
+    </div>
+    <p id="blurb"><b>"{@chosen.place}. "</b>{@chosen.blurb}</p>
+    <button class="big" autofocus on.click={game.start(@chosen)}>
+      "Start {@chosen.label}'s round"
+    </button>
+  </section>
+}

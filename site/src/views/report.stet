@@ -1,0 +1,57 @@
+// How the round went.
+import widgets/dialog
+import ../game
+import ../rules/round { Round }
+import ./stars { StarRow }
+
+pub view Report() {
+  live day = game.round.day
+
+  <dialog.AlertDialog
+    class="report"
+    aria-label="{@day.label}'s report"
+    on.close={game.show_menu(@day)}
+  >
+    <div class="rating"><StarRow stars={game.round.stars()}/></div>
+    // The focus starts here, where a space bar that's still held down can't press anything.
+    <h2 tabindex="-1" autofocus>{headline(game.round.stars())}</h2>
+    <p id="verdict">{verdict(game.round)}</p>
+    <p id="tally">{tally(game.round)}</p>
+    <footer>
+      <button class="ghost" on.click={game.show_menu(@day)}>"Menu"</button>
+      if game.round.stars() > 0 and @day.next() is some(next) {
+        <button on.click={game.start(@day)}>"Try again"</button>
+        <button class="primary" on.click={game.show_menu(next)}>"On to {next.label}"</button>
+      } else {
+        <button class="primary" on.click={game.start(@day)}>"Try again"</button>
+      }
+    </footer>
+  </dialog.AlertDialog>
+}
+
+table headline(stars: Int) -> Str {
+  3    => "Toast of the village"
+  2    => "Only a few grumbles"
+  1    => "Quite a parade"
+  else => "The depot has closed"
+}
+
+fn verdict(round: Round) -> Text {
+  route = round.route
+  if round.outcome() == :too_late {
+    return "Time ran out with {round.bins_collected} of {route.bins.size} bins emptied. Try fewer stops, or shorter ones."
+  }
+
+  honks = round.honks().with_noun("honk", "honks")
+  spare = round.seconds_left().with_noun("second", "seconds")
+  "You finished with {honks} and {spare} to spare." + match round.stars() {
+    1 => " Keep it to {route.two_star_honks} honks for a second star."
+    2 => " Keep it to {route.three_star_honks} honks for a third star."
+    else => ""
+  }
+}
+
+fn tally(round: Round) -> Text {
+  traffic = round.traffic
+  "{traffic.joined} joined: {traffic.past.size} past, {traffic.following()} still following"
+}
