@@ -1,5 +1,7 @@
 // The round that's being played, and what the player is doing with it.
+import storage
 import ./rules/advice { should_yield }
+import ./rules/logbook { Logbook, Score }
 import ./rules/round { Round }
 import ./rules/units { meter, second }
 import ./rules/week { Day }
@@ -18,6 +20,12 @@ var grips = Set<Grip>()
 
 // How much of the next tick has gone by, from 0 to 1.
 pub var tick_share = 0.0
+
+// Whether the round that has just finished beat an earlier one.
+pub var is_new_best = false
+
+live saved = storage.slot("logbook", Logbook())
+pub live logbook = @saved.value
 
 pub live is_holding = not @grips.is_empty()
 
@@ -77,7 +85,18 @@ fn demonstrate() {
 
 fn play_tick() {
   @round.step(@is_holding)
-  if @round.outcome() is not none { enter(:finished) }
+  if @round.outcome() is not none { finish() }
+}
+
+fn finish() {
+  enter(:finished)
+  @is_new_best = false
+  if @round.outcome() != :on_time { return }
+
+  day = @round.day
+  score = Score { honks: @round.honks(), seconds_left: @round.seconds_left() }
+  @is_new_best = @logbook.best(day) is some(best) and score.beats(best)
+  @saved.change(it => it.enter(day, score))
 }
 
 task pause_when_away {

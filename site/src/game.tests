@@ -39,6 +39,26 @@ test "time runs out on a truck that stays parked, and the held key doesn't dismi
   expect tab.is_visible("The depot has closed") and tab.is_visible(role(:img, "0 of 3 stars"))
   expect figure(tab, "tally") == "2 joined: 0 past, 2 still following"
   expect tab.texts(css("dialog button")) == ["Menu", "Try again"]
+  expect tab.stored(:local, "logbook") is none
   tab.click("Try again")
   expect figure(tab, "time") == "2:00" and not is_held(tab)
+}
+
+test "three well-placed stops earn three stars, which are still there after a reload" {
+  set_time_limit(240s)
+  tab = start_monday()
+  tab.store(:local, "logbook", `{"scores":{"monday":{"honks":7,"seconds_left":30}}}`)
+  for (driving, holding) in [(14500ms, 4s), (23500ms, 7s), (27s, 7s)] {
+    wait(driving)
+    tab.key_down("space")
+    wait(holding)
+    tab.key_up("space")
+  }
+
+  wait(25s)
+  expect tab.is_visible(role(:img, "3 of 3 stars")) and tab.is_visible("Your best yet")
+  expect figure(tab, "tally") == "9 joined: 9 past, 0 still following"
+  tab.reload()
+  expect figure(tab, "target") == "Three stars for 2 honks or fewer. Your best is 0."
+  expect tab.count(css("[aria-label=Monday] .earned")) == 3 and tab.count(css(".earned")) == 3
 }

@@ -5,7 +5,7 @@ import ./oncoming { Oncoming }
 import ./traffic { Traffic }
 import ./truck { Drive }
 import ./units { meter, second }
-import ./week { Day, Route }
+import ./week { Day, Route, Stars }
 
 pub const start_line = 70 * meter
 
@@ -20,7 +20,6 @@ pub type Happening = honked(Car) | passed(Car) | collected(bin: Int)
 pub data Event { tick: Int, what: Happening }
 
 pub type Outcome = on_time | too_late
-pub type Stars = Int where 0 <= it <= 3
 
 pub type Round {
   pub readonly day: Day,
@@ -56,9 +55,7 @@ pub fn Round.stars(self) -> Stars {
   // No amount of courtesy makes up for an unfinished round, and no honking spoils a finished one.
   claim (result > 0) == (@outcome() == :on_time)
 
-  if @outcome() != :on_time { return 0 }
-  if @honks() <= @route.three_star_honks { return 3 }
-  if @honks() <= @route.two_star_honks { 2 } else { 1 }
+  if @outcome() == :on_time { @route.stars_for(@honks()) } else { 0 }
 }
 
 // Plays one tick. `is_holding` says whether the player is holding the button.

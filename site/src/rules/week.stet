@@ -33,6 +33,14 @@ pub data Route {
 
 pub fn Route.is_foggy(self) -> Bool { @visibility < clear_visibility }
 
+pub type Stars = Int where 0 <= it <= 3
+
+// The stars for a round that was finished in time.
+pub fn Route.stars_for(self, honks: Int) -> Stars {
+  if honks <= @three_star_honks { return 3 }
+  if honks <= @two_star_honks { 2 } else { 1 }
+}
+
 pub fn Day.route(self) -> Route {
   match self {
     :monday => buttercup_lane

@@ -1,6 +1,7 @@
 // The first screen: how to play, and which day to drive.
 import ../game
 import ../rules/week { Day }
+import ./stars { StarRow }
 
 pub view Menu() {
   live chosen = game.round.day
@@ -30,10 +31,17 @@ pub view Menu() {
           on.click={game.show_menu(day)}
         >
           <b>{day.label.first_bytes(3)}</b>
+          <StarRow stars={game.logbook.stars(day)}/>
         </button>
       }
     </div>
-    <p id="blurb"><b>"{@chosen.place}. "</b>{@chosen.blurb}</p>
+    <div>
+      <p id="blurb"><b>"{@chosen.place}. "</b>{@chosen.blurb}</p>
+      <p id="target" class="muted">
+        "Three stars for {@chosen.route().three_star_honks} honks or fewer."
+        if game.logbook.best(@chosen) is some(best) { " Your best is {best.honks}." }
+      </p>
+    </div>
     <button class="big" autofocus on.click={game.start(@chosen)}>
       "Start {@chosen.label}'s round"
     </button>

@@ -15,6 +15,7 @@ pub view Report() {
     <div class="rating"><StarRow stars={game.round.stars()}/></div>
     // The focus starts here, where a space bar that's still held down can't press anything.
     <h2 tabindex="-1" autofocus>{headline(game.round.stars())}</h2>
+    if game.is_new_best { <p><span class="badge success">"Your best yet"</span></p> }
     <p id="verdict">{verdict(game.round)}</p>
     <p id="tally">{tally(game.round)}</p>
     <footer>

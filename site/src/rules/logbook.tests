@@ -1,0 +1,13 @@
+test "fewer honks win, and time breaks a tie" {
+  var logbook = Logbook()
+  for (honks, seconds_left) in [(9, 30), (3, 5), (3, 8), (3, 6), (4, 40)] {
+    logbook.enter(:monday, Score { honks, seconds_left })
+  }
+
+  expect logbook.best(:monday) == Score { honks: 3, seconds_left: 8 }
+  expect Day.all.map(day => logbook.stars(day)) == [2, 0, 0, 0, 0]
+}
+
+test "a star is earned right up to its limit" {
+  expect [0, 2, 3, 15, 16].map(honks => Day.monday.route().stars_for(honks)) == [3, 3, 2, 2, 1]
+}
