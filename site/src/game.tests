@@ -19,6 +19,7 @@ test "the menu starts the chosen day from its beginning" {
 test "a round with no stops earns one star, and leads on to the next day" {
   set_time_limit(240s)
   tab = start_monday()
+  expect tab.is_visible(role(:img, "496 m to the depot"))
   wait(80s)
   expect tab.is_visible(role(:img, "1 of 3 stars"))
   expect figure(tab, "verdict")

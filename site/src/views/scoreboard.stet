@@ -1,6 +1,7 @@
 // The figures along the top of the screen.
 import icons { Icon }
 import ../game
+import ./route_map { RouteMap }
 
 const hurry_seconds = 15
 
@@ -26,6 +27,7 @@ pub view Scoreboard() {
         <div><dt>"Following"</dt><dd id="following">"{game.round.traffic.following()}"</dd></div>
         <div><dt>"Past"</dt><dd id="past">"{game.round.traffic.past.size}"</dd></div>
       </dl>
+      <RouteMap/>
     </div>
     <div class="tools">
       <button class="icon panel" aria-label="Pause" on.click={game.pause()}>
