@@ -38,7 +38,7 @@ h1, h2 { font-weight: 800 }
 }
 
 dialog::backdrop { background: rgb(24 44 40 / 0.35); backdrop-filter: none }
-dialog h2 { font-size: 1.7rem }
+dialog h2 { font-family: var(--font-heading); font-size: 1.7rem }
 
 button.big {
   height: 60px;

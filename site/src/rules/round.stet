@@ -45,6 +45,10 @@ pub fn Round.seconds_left(self) -> Int { @ticks_left().ceil_div(second) }
 
 pub fn Round.honks(self) -> Int { @events.count(event => event.what is :honked(_)) }
 
+pub fn Round.honks_by(self, number: Int) -> Int {
+  @events.count(event => event.what is :honked(car) and car.number == number)
+}
+
 // This is none while the round is still going.
 pub fn Round.outcome(self) -> Outcome? {
   if @traffic.truck.nose >= @finish_line() { return :on_time }

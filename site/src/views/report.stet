@@ -1,5 +1,7 @@
 // How the round went.
+import browser
 import widgets/dialog
+import ../art/parade { draw_parade }
 import ../game
 import ../rules/round { Round }
 import ./stars { StarRow }
@@ -17,6 +19,11 @@ pub view Report() {
     <h2 tabindex="-1" autofocus>{headline(game.round.stars())}</h2>
     if game.is_new_best { <p><span class="badge success">"Your best yet"</span></p> }
     <p id="verdict">{verdict(game.round)}</p>
+    <canvas
+      role="img"
+      aria-label="The whole parade, with each driver's honks"
+      on.mount={keep_painted(element)}
+    ></canvas>
     <p id="tally">{tally(game.round)}</p>
     <footer>
       <button class="ghost" on.click={game.show_menu(@day)}>"Menu"</button>
@@ -28,6 +35,10 @@ pub view Report() {
       }
     </footer>
   </dialog.AlertDialog>
+}
+
+fn keep_painted(canvas: HTMLCanvasElement) {
+  ResizeObserver(_ => draw_parade(canvas, game.round)).observe(canvas)
 }
 
 table headline(stars: Int) -> Str {

@@ -1,0 +1,65 @@
+// A portrait of everyone who joined the round, in the order that they ended it.
+import browser
+import ../rules/car { Car }
+import ../rules/geometry { Point, Pose }
+import ../rules/round { Round }
+import ../rules/truck { truck_length }
+import ../rules/units { to_meters }
+import ./brush { Pen, disc, ink, slab, write }
+import ./cars { draw_car }
+import ./garbage_truck { draw_truck }
+import ./scene { fit }
+
+// There are this many meters between one vehicle and the next.
+const spacing = 2.0
+
+type Marcher = truck | car(Car, honks: Int)
+
+// This begins at the back of the queue.
+fn marchers(round: Round) -> List<Marcher> {
+  traffic = round.traffic
+  following = traffic.passing.map(pass => pass.car) + traffic.queue
+  var all = (traffic.past + following).map(car => Marcher.car(car, round.honks_by(car.number)))
+  all.insert(traffic.past.size, :truck)
+  all.reversed()
+}
+
+fn Marcher.room(self) -> F64 {
+  spacing + to_meters(if self is :car(car, _) { car.kind.length } else { truck_length })
+}
+
+pub fn draw_parade(canvas: HTMLCanvasElement, round: Round) {
+  pen = canvas.get_context("2d") else return
+  _ = fit(canvas, pen)
+  (width, height) = (F64(canvas.client_width), F64(canvas.client_height))
+  all = marchers(round)
+  scale = min(11.0, width / all.sum(marcher => marcher.room()))
+  road = 0.62 * height
+  slab(pen, "#aed374", width / 2.0, height / 2.0, width, height)
+  slab(pen, "#74777d", width / 2.0, road, width, 3.8 * scale)
+
+  var left = (width - scale * all.sum(marcher => marcher.room())) / 2.0
+  for marcher in all {
+    draw_marcher(pen, marcher, Point { x: left + scale * marcher.room() / 2.0, y: road }, scale)
+    left += scale * marcher.room()
+  }
+}
+
+fn draw_marcher(pen: Pen, marcher: Marcher, at: Point, scale: F64) {
+  pose = Pose { at: Point { x: at.x / scale, y: at.y / scale }, heading: 0.0 }
+  pen.save()
+  pen.scale(scale, scale)
+  match marcher {
+    :truck => draw_truck(pen, pose, false, 0.0)
+    :car(car, _) => draw_car(pen, car.kind, car.number, pose, 0.0)
+  }
+
+  pen.restore()
+
+  if marcher is :car(_, honks) and honks > 0 {
+    y = at.y - 1.9 * scale - 12.0
+    disc(pen, ink, at.x, y, 10.5)
+    disc(pen, "#ffd83d", at.x, y, 9.0)
+    write(pen, "#b3261a", 11, "{honks}", at.x, y + 0.5)
+  }
+}
