@@ -5,6 +5,7 @@ import ./rules/logbook { Logbook, Score }
 import ./rules/round { Round }
 import ./rules/units { meter, second }
 import ./rules/week { Day }
+import ./sound
 
 // A stalled tab gets no frames, and mustn't make up for all of them at once.
 const longest_frame_seconds = 0.25
@@ -42,6 +43,7 @@ pub fn show_menu(day: Day) {
 }
 
 pub fn start(day: Day) {
+  sound.wake()
   @round = Round(day)
   @tick_share = 0.0
   enter(:playing)
@@ -84,12 +86,15 @@ fn demonstrate() {
 }
 
 fn play_tick() {
+  heard = @round.events.size
   @round.step(@is_holding)
+  for event in @round.events[heard..] { sound.play(event.what) }
   if @round.outcome() is not none { finish() }
 }
 
 fn finish() {
   enter(:finished)
+  sound.play_ending(@round.outcome() == :on_time)
   @is_new_best = false
   if @round.outcome() != :on_time { return }
 

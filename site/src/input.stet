@@ -1,12 +1,14 @@
 // Turns keys and pointers into moves in the game.
 import widgets/shortcuts { Command, Listener }
 import ./game
+import ./sound
 
-pub type Shortcut = pause | restart
+pub type Shortcut = pause | restart | mute
 
 pub const commands: List<Command<Shortcut>> = [
   Command { id: Shortcut.pause, label: "Pause", keys: "escape" },
   Command { id: Shortcut.restart, label: "Start again", keys: "r" },
+  Command { id: Shortcut.mute, label: "Mute", keys: "m" },
 ]
 
 var listener = Listener()
@@ -23,6 +25,7 @@ pub fn run_shortcut(event: KeyEvent) {
   match @listener.press(event, commands) {
     some(:pause) => game.pause()
     some(:restart) => game.start(game.round.day)
+    some(:mute) => sound.toggle()
     none => {}
   }
 }

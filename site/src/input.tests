@@ -72,3 +72,13 @@ test "R starts the round again, paused or not" {
   tab.press("r")
   expect figure(tab, "time") == "2:00" and figure(tab, "bins") == "0/9"
 }
+
+test "muting is remembered, and M undoes it" {
+  tab = start_monday()
+  tab.click("Mute")
+  tab.reload()
+  tab.click("Start Monday's round")
+  expect tab.attribute("Mute", "aria-pressed") == "true"
+  tab.press("m")
+  expect tab.attribute("Mute", "aria-pressed") == "false"
+}

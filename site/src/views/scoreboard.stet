@@ -1,6 +1,7 @@
 // The figures along the top of the screen.
 import icons { Icon }
 import ../game
+import ../sound
 import ./route_map { RouteMap }
 
 const hurry_seconds = 15
@@ -32,6 +33,14 @@ pub view Scoreboard() {
     <div class="tools">
       <button class="icon panel" aria-label="Pause" on.click={game.pause()}>
         <Icon name={icons.pause}/>
+      </button>
+      <button
+        class="icon panel"
+        aria-label="Mute"
+        aria-pressed={sound.is_muted}
+        on.click={sound.toggle()}
+      >
+        <Icon name={if sound.is_muted { icons.volume_x } else { icons.volume_2 }}/>
       </button>
     </div>
   </header>
