@@ -1,6 +1,6 @@
-import test_tabs { BrowserTab, TestColor, css, wait }
+import test_tabs { BoundingBox, BrowserTab, TestColor, css, wait }
 import ./art/camera { follow }
-import ./helpers { figure, start_monday }
+import ./helpers { figure, open_menu, start_monday }
 import ./rules/round { Round }
 
 with test_tabs
@@ -58,4 +58,19 @@ test "a bin waits, full, at the first gate" {
   tab.resize(1280, 800)
   wait(250ms)
   expect color_at(tab, 70.0, 88.17, 5.55) == TestColor { r: 0xf1, g: 0xf3, b: 0xec, a: 255 }
+}
+
+test "the controls fit a phone, either way up" {
+  (width, height) = each((360, 640), (740, 360))
+  tab = open_menu()
+  tab.resize(width, height)
+  var boxes: List<BoundingBox> = [
+    tab.bounding_box("Start Monday's round"),
+    tab.bounding_box(css("h1")),
+  ]
+  tab.click("Start Monday's round")
+  boxes += tab.bounding_boxes(css(".board, .tools, #mirror, #hold"))
+  for box in boxes {
+    expect 0.0 <= box.x <= F64(width) - box.width and 0.0 <= box.y <= F64(height) - box.height
+  }
 }

@@ -56,9 +56,12 @@ pub fn Camera.to_screen(self, point: Point) -> Point {
   Point { x: @width / 2.0 + x, y: @height / 2.0 + y }
 }
 
+// Faces and speech bubbles shrink on a small screen, though less than the map does.
+pub fn Camera.label_size(self) -> F64 { (@scale / 11.0).clamp(0.75, 1.4) }
+
 // A spot on the screen for a label about a vehicle. It's on the side where it hides no traffic.
 pub fn Camera.beside(self, vehicle: Pose, pixels: F64 = 15.0) -> Point {
-  @to_screen(vehicle.moved(right: 1.3 + pixels / @scale).at)
+  @to_screen(vehicle.moved(right: 1.3 + pixels * @label_size() / @scale).at)
 }
 
 // The northwest and southeast corners of what's on the screen.

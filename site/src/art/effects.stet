@@ -43,17 +43,29 @@ pub fn draw_voices(pen: Pen, round: Round, figures: [Figure], camera: Camera, la
       spot = camera.to_screen(figure.pose.moved(right: -4.0 - 22.0 / camera.scale).at)
       at = Point { x: max(40.0, spot.x), y: min(spot.y, camera.height - 30.0) }
       tilt = 0.12 * F64(event.tick % 3 - 1)
-      pop_up(pen, Pose { at, heading: tilt }, age / shout_seconds, () => draw_shout(pen, honk))
+      pop_up(
+        pen,
+        camera,
+        Pose { at, heading: tilt },
+        age / shout_seconds,
+        () => draw_shout(pen, honk),
+      )
     } else {
       at = camera.beside(figure.pose, pixels: 36.0)
-      pop_up(pen, Pose { at, heading: 0.0 }, age / thanks_seconds, () => draw_thanks(pen, thanks))
+      pop_up(
+        pen,
+        camera,
+        Pose { at, heading: 0.0 },
+        age / thanks_seconds,
+        () => draw_thanks(pen, thanks),
+      )
     }
   }
 }
 
 // Grows as `progress` leaves 0, and shrinks away as it nears 1.
-fn pop_up(pen: Pen, pose: Pose, progress: F64, draw: fn()) {
-  size = ease(progress * 9.0) * ease((1.0 - progress) * 7.0)
+fn pop_up(pen: Pen, camera: Camera, pose: Pose, progress: F64, draw: fn()) {
+  size = camera.label_size() * ease(progress * 9.0) * ease((1.0 - progress) * 7.0)
   placed(pen, pose, () => {
     pen.scale(size, size)
     draw()

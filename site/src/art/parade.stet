@@ -33,14 +33,22 @@ pub fn draw_parade(canvas: HTMLCanvasElement, round: Round) {
   _ = fit(canvas, pen)
   (width, height) = (F64(canvas.client_width), F64(canvas.client_height))
   all = marchers(round)
-  scale = min(11.0, width / all.sum(marcher => marcher.room()))
-  road = 0.62 * height
   slab(pen, "#aed374", width / 2.0, height / 2.0, width, height)
-  slab(pen, "#74777d", width / 2.0, road, width, 3.8 * scale)
 
-  var left = (width - scale * all.sum(marcher => marcher.room())) / 2.0
-  for marcher in all {
-    draw_marcher(pen, marcher, Point { x: left + scale * marcher.room() / 2.0, y: road }, scale)
+  // The parade takes two rows, with its front half on top.
+  (back, front) = (all[..all.size / 2], all[all.size / 2..])
+  scale = min(height / 15.0, width / (spacing + max(length_of(back), length_of(front))))
+  draw_row(pen, front, width, 0.33 * height, scale)
+  draw_row(pen, back, width, 0.8 * height, scale)
+}
+
+fn length_of(row: [Marcher]) -> F64 { row.sum(marcher => marcher.room()) }
+
+fn draw_row(pen: Pen, row: [Marcher], width: F64, y: F64, scale: F64) {
+  slab(pen, "#74777d", width / 2.0, y, width, 3.8 * scale)
+  var left = (width - scale * length_of(row)) / 2.0
+  for marcher in row {
+    draw_marcher(pen, marcher, Point { x: left + scale * marcher.room() / 2.0, y }, scale)
     left += scale * marcher.room()
   }
 }

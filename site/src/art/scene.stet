@@ -65,7 +65,9 @@ fn draw_overlay(pen: Pen, round: Round, camera: Camera, lag: F64) {
 
   figures = car_figures(round.traffic, lag)
   for figure in figures {
-    if figure.place == :queuing { draw_mood(pen, figure.car, camera.beside(figure.pose)) }
+    if figure.place == :queuing {
+      draw_mood(pen, figure.car, camera.beside(figure.pose), camera.label_size())
+    }
   }
 
   draw_voices(pen, round, figures, camera, lag)

@@ -49,3 +49,10 @@ h1 small { display: block; color: var(--primary-text); font-size: 0.5em; font-we
   h1 small { display: inline; font-size: 1em }
   .how { gap: 6px }
 }
+
+@media (max-height: 480px) {
+  section { right: var(--edge); gap: 8px; width: 22rem }
+  #blurb b { display: inline }
+  h1 { font-size: 1.2rem }
+  button.big { height: 42px; font-size: 1rem }
+}

@@ -11,7 +11,10 @@ pub view Paused() {
   >
     <h2>"Tea break"</h2>
     <p>"The clock has stopped, and so has everyone behind you."</p>
-    <shortcuts.Sheet commands={input.commands}/>
+    <details>
+      <summary>"Keyboard shortcuts"</summary>
+      <shortcuts.Sheet commands={input.commands}/>
+    </details>
     <footer>
       <button class="ghost" on.click={game.show_menu(game.round.day)}>"Menu"</button>
       <button on.click={game.start(game.round.day)}>"Start again"</button>

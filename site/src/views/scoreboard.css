@@ -2,18 +2,18 @@ header {
   position: absolute;
   inset: var(--edge) var(--edge) auto;
   display: grid;
-  grid-template-columns: 1fr auto 1fr;
+  grid-template-columns: 1fr minmax(0, 27rem) 1fr;
   gap: 8px;
   align-items: start;
   pointer-events: none;
 }
 
-hgroup { justify-self: start; padding: 8px 16px }
+hgroup { justify-self: start; padding: 8px 16px; white-space: nowrap }
 h1 { margin: 0; font-size: 1.25rem }
 hgroup p { margin: 0; font-size: 0.85rem }
 
 .board { padding: 8px 20px 10px }
-dl { display: flex; justify-content: space-between; gap: 0 28px; margin: 0; text-align: center }
+dl { display: flex; justify-content: space-between; gap: 0 12px; margin: 0; text-align: center }
 dl > div { display: block }
 dt { font-size: 0.68rem; font-weight: 700; letter-spacing: 0.05em; text-transform: uppercase }
 dd { margin: 0; font-size: 1.6rem; font-weight: 800; line-height: 1.1; font-variant-numeric: tabular-nums }
