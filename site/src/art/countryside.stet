@@ -14,6 +14,9 @@ const depot_gate = 6
 
 pub type Thing = bush | tree | flowers | tuft | sheep | bale | pond | cottage | church | depot
 
+// Whether a hedge would hide it.
+pub fn Thing.is_low(self) -> Bool { self is :flowers | :tuft | :sheep | :bale | :pond }
+
 // A prop's `variety` picks its color, and anything else that differs between two of a kind.
 pub data Prop { thing: Thing, pose: Pose, radius: F64, variety: Int }
 
@@ -41,15 +44,7 @@ pub fn countryside_for(round: Round) -> Countryside {
   for field in fields { planner.stock(field) }
   planner.plant_roadside(lane, round.route.bins + [round.finish_line() / meter + depot_gate])
 
-  props = (planner.landmarks + planner.props).sorted_by(prop => height_rank(prop.thing))
-  Countryside { fields, props }
-}
-
-table height_rank(thing: Thing) -> Int {
-  :flowers or :tuft or :pond    => 0
-  :sheep or :bale or :bush      => 1
-  :cottage or :church or :depot => 2
-  :tree                         => 3
+  Countryside { fields, props: planner.landmarks + planner.props }
 }
 
 fn Planner.build_village(edit self, round: Round) {
@@ -155,7 +150,9 @@ fn Planner.plant_roadside(edit self, lane: Lane, gates: [Int]) {
 }
 
 fn Planner.add_if_room(edit self, thing: Thing, at: Point, radius: F64) {
-  if @is_near_road(at, hedge_offset + 0.6 + radius) { return }
+  // Only a tree may hang over the roadside hedge.
+  hedge_room = if thing == :tree { 0.6 } else { 2.0 }
+  if @is_near_road(at, hedge_offset + hedge_room + radius) { return }
   if @landmarks.any(landmark => landmark.pose.at.distance_to(at) < landmark.radius + radius) {
     return
   }

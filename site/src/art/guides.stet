@@ -6,7 +6,7 @@ import ../rules/car { Car }
 import ../rules/geometry { Point, Pose }
 import ../rules/lane { Lane }
 import ../rules/traffic { Traffic }
-import ../rules/units { to_meters }
+import ../rules/units { meter, to_meters }
 import ./brush { Pen, cream, disc, ink, line, placed, polygon, segment }
 import ./figures { lagging }
 import ./road { shoulder_offset, strip }
@@ -15,9 +15,11 @@ const go_green = "#2fcf7a"
 const wait_amber = "#ffc933"
 
 // Paints the shoulder green wherever the truck's cab could stop to give this driver enough view.
-pub fn draw_good_spots(pen: Pen, traffic: Traffic, driver: Car) {
+pub fn draw_good_spots(pen: Pen, traffic: Traffic, driver: Car, finish_line: Int) {
   lane = traffic.lane
   for (first, last) in good_stretches(lane, driver, traffic.truck.nose) {
+    // There's nothing to gain by stopping at the depot's door.
+    if last * meter > finish_line { continue }
     polygon(
       pen,
       go_green,

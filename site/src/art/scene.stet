@@ -50,7 +50,7 @@ pub fn Scene.draw(edit self, canvas: HTMLCanvasElement, round: Round, subject: S
     draw_finish_line(tile, lane.pose(to_meters(round.finish_line())))
   })
 
-  draw_guides(pen, round.traffic, lag)
+  draw_guides(pen, round, lag)
   draw_vehicles(pen, round.traffic, lag)
   draw_bins(pen, round, lag)
   draw_confetti(pen, round, lag)
@@ -73,8 +73,12 @@ fn draw_overlay(pen: Pen, round: Round, camera: Camera, lag: F64) {
   draw_voices(pen, round, figures, camera, lag)
 }
 
-fn draw_guides(pen: Pen, traffic: Traffic, lag: F64) {
-  if traffic.queue.first() is some(driver) { draw_good_spots(pen, traffic, driver) }
+fn draw_guides(pen: Pen, round: Round, lag: F64) {
+  traffic = round.traffic
+  if traffic.queue.first() is some(driver) {
+    draw_good_spots(pen, traffic, driver, round.finish_line())
+  }
+
   if outlook(traffic) is some(view) { draw_sight(pen, traffic.lane, view, lag) }
 }
 

@@ -26,8 +26,9 @@ pub fn draw_scenery(
   draw_road(pen, lane, palette)
   props = land.props.filter(prop => is_within(prop.pose.at, middle, reach + 2.0 * prop.radius))
   draw_shade(pen, props)
+  for prop in props.filter(prop => prop.thing.is_low()) { draw_prop(pen, prop, palette) }
   draw_hedges(pen, props.filter(prop => prop.thing == :bush), palette.hedge)
-  for prop in props { draw_prop(pen, prop, palette) }
+  for prop in props.filter(prop => not prop.thing.is_low()) { draw_prop(pen, prop, palette) }
 }
 
 fn is_within(a: Point, b: Point, reach: F64) -> Bool {
@@ -71,7 +72,7 @@ fn draw_shade(pen: Pen, props: [Prop]) {
 
 fn draw_prop(pen: Pen, prop: Prop, palette: Palette) {
   match prop.thing {
-    :bush => {}
+    :bush => {}  // The bushes are drawn all together, as hedges.
     :tree => draw_tree(pen, prop, palette.trees[prop.variety % palette.trees.size])
     :flowers => placed(pen, prop.pose, () => draw_flowers(pen, palette.flowers[prop.variety % 2]))
     :tuft => draw_tuft(pen, prop.pose.at)
