@@ -16,9 +16,10 @@ test "the menu starts the chosen day from its beginning" {
   expect figure(tab, "time") == "2:15" and not is_held(tab)
 }
 
-test "a round with no stops earns one star, and leads on to the next day" {
+test "a round with no stops earns one star, and leads on even if it can't be saved" {
   set_time_limit(240s)
   tab = start_monday()
+  tab.set_storage_full(each(false, true))
   expect tab.is_visible(role(:img, "496 m to the depot"))
   wait(80s)
   expect tab.is_visible(role(:img, "1 of 3 stars"))
@@ -62,4 +63,12 @@ test "three well-placed stops earn three stars, which are still there after a re
   tab.reload()
   expect figure(tab, "target") == "Three stars for 2 honks or fewer. Your best is 0."
   expect tab.count(css("[aria-label=Monday] .earned")) == 3 and tab.count(css(".earned")) == 3
+}
+
+test "random clicks and keys break nothing, even with a damaged logbook" {
+  set_time_limit(240s)
+  tab = open_menu()
+  tab.store(:local, "logbook", "[nonsense")
+  expect figure(tab, "target") == "Three stars for 2 honks or fewer."
+  tab.run_random_steps(40)
 }

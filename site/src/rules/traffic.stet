@@ -1,7 +1,7 @@
 // Everything on the lane. The brief's rules are the claims in this file.
 import ./car { Car, Kind, following_speed }
 import ./lane { Lane }
-import ./oncoming { Oncoming, visible_gap }
+import ./oncoming { Oncoming, oncoming_length, visible_gap }
 import ./pass { Motion, Opening, Pass, clearance, getaway_speed, plan_pass }
 import ./procession { drive_away, follow_truck, is_single_file, numbers }
 import ./truck { Drive, Truck, cruising_speed }
@@ -58,7 +58,7 @@ pub proof fn nobody_meets_head_on(traffic: Traffic) {
   claim every pass in traffic.passing {
     every other in traffic.oncoming {
       every tick in pass.start..pass.end() + 1 {
-        other.has_gone_by(pass.car_at(tick), tick)
+        other.nose_at(tick) + oncoming_length < pass.car_at(tick).tail()
           or pass.car_at(tick).nose + clearance <= other.nose_at(tick)
       }
     }
@@ -92,6 +92,7 @@ pub fn Traffic.join(edit self, kind: Kind) {
 pub fn Traffic.start_pass(edit self, is_waved_on: Bool) {
   // Pulling out gets nobody past, and leaves the rest of the queue as it was.
   claim identical(@past, old @past) and @joined == old @joined
+  claim every place, pass in old @passing { @passing.get(place) == pass }
   claim identical(self, old self) or any place in 0..(old @queue).size {
     @queue == (old @queue)[..place] + (old @queue)[place + 1..]
       and @passing.last()?.car == (old @queue)[place]
