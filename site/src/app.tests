@@ -39,6 +39,9 @@ test "in a blind spot, the beam is amber and ends where the mirror says that it 
   expect name_of(color_at(tab, 70.0, 65.0, 3.5)) == "orange"
   expect name_of(color_at(tab, 70.0, 65.0, 1.0)) == "tarmac"
   expect name_of(color_at(tab, 70.0, 100.0, 4.1)) == "gravel"
+
+  // The first commuter's face is calm, since the truck has been parked all along.
+  expect name_of(color_at(tab, 70.0, 58.4, 4.16)) == "green"
   if width > height { expect name_of(color_at(tab, 70.0, 154.5, 3.9)) == "green" }
 }
 
@@ -48,7 +51,11 @@ test "a stop just before the first straight lets both commuters past without a h
   wait(14500ms)
   expect (figure(tab, "following"), figure(tab, "past")) == ("2", "0")
   tab.key_down("space")
-  wait(7s)
+
+  // The first one has pulled out by now, but still counts as following.
+  wait(3s)
+  expect (figure(tab, "following"), figure(tab, "past")) == ("2", "0")
+  wait(4s)
   expect (figure(tab, "following"), figure(tab, "past"), figure(tab, "honks")) == ("0", "2", "0")
 }
 

@@ -60,6 +60,9 @@ test "three well-placed stops earn three stars, which are still there after a re
   wait(25s)
   expect tab.is_visible(role(:img, "3 of 3 stars")) and tab.is_visible("Your best yet")
   expect figure(tab, "tally") == "9 joined: 9 past, 0 still following"
+  portrait = css("dialog canvas")
+  road = tab.color_at(portrait, 1.0, 0.33 * tab.bounding_box(portrait).height)
+  expect (road.r, road.g, road.b) == (0x74, 0x77, 0x7d)
   tab.reload()
   expect figure(tab, "target") == "Three stars for 2 honks or fewer. Your best is 0."
   expect tab.count(css("[aria-label=Monday] .earned")) == 3 and tab.count(css(".earned")) == 3

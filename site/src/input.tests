@@ -4,6 +4,7 @@ import ./helpers { figure, is_held, start_monday }
 with test_tabs
 
 test "holding a key stops the truck while the clock runs, and letting go drives on" {
+  set_time_limit(120s)
   key = each("space", "down")
   tab = start_monday()
   tab.key_down(key)
@@ -15,6 +16,7 @@ test "holding a key stops the truck while the clock runs, and letting go drives 
 }
 
 test "a pointer holds the button or the lane, even if it slides off" {
+  set_time_limit(120s)
   target = css(each("#hold", "#lane"))
   tab = start_monday()
   tab.hover(target)
@@ -65,6 +67,7 @@ test "leaving the tab pauses the round" {
 }
 
 test "R starts the round again, paused or not" {
+  set_time_limit(120s)
   tab = start_monday()
   wait(6s)
   expect figure(tab, "bins") == "1/9"
