@@ -57,7 +57,7 @@ pub fn resume() {
   if @phase == :paused { enter(:playing) }
 }
 
-// The page doesn't hear a key that's let go in a dialog or in another window.
+// The page doesn't hear a key that's let go in another window.
 fn enter(next: Phase) {
   @phase = next
   @grips.clear()

@@ -58,12 +58,15 @@ test "the space bar doesn't press the pause button when that has the focus" {
   expect not tab.is_visible("Tea break")
 }
 
-test "leaving the tab pauses the round" {
+test "leaving the tab pauses the round, and lets go of a key whose release is never heard" {
   tab = start_monday()
+  tab.key_down("down")
   tab.hide()
   wait(1m)
   tab.show()
   expect tab.is_visible("Tea break") and figure(tab, "time") == "2:00"
+  tab.click("Carry on")
+  expect not is_held(tab)
 }
 
 test "R starts the round again, paused or not" {

@@ -83,7 +83,7 @@ fn Round.admit_arrivals(edit self) {
 }
 
 fn Round.drive(self, is_holding: Bool) -> Drive {
-  if is_holding or @traffic.is_truck_held() { return :tuck_in }
+  if is_holding { return :tuck_in }
   if @distance_to_bin() is some(distance) and distance <= slowing_distance {
     :collect
   } else {

@@ -17,6 +17,15 @@ test "a truck that never moves hears no honks, and earns nothing" {
   expect (round.honks(), round.bins_collected, round.stars()) == (0, 0, 0)
 }
 
+test "letting go after the first driver pulls out keeps the second one behind" {
+  var round = Round(:monday)
+  while round.traffic.truck.nose < 152 * meter { round.step(false) }
+  while round.outcome() is none and round.traffic.passing.is_empty() { round.step(true) }
+  while round.outcome() is none and round.traffic.past.is_empty() { round.step(false) }
+  expect round.traffic.truck.is_parked()
+  expect (round.traffic.past.size, round.traffic.queue.size) == (1, 1)
+}
+
 // The numbers of the vehicles in the truck's lane, sorted by where they really are. The truck
 // is -1.
 fn order_on_road(traffic: Traffic) -> List<Int> {

@@ -160,6 +160,8 @@ pub fn Traffic.advance(edit self, drive: Drive) {
   }
 
   @now += 1
+
+  // The truck never pulls out on someone who is passing it.
   truck = @truck.after(drive)
   if @passing.all(pass => truck.nose <= pass.truck_limit) { @truck = truck }
 
