@@ -39,9 +39,10 @@ pub fn draw_voices(pen: Pen, round: Round, figures: [Figure], camera: Camera, la
       figures.first_where(other => other.car.number == car.number) else panic("no car is lost")
     (honk, thanks) = voice(car.kind)
     if event.what is :honked(_) {
-      // A honk from the far end of the queue shows at the edge of the screen.
+      // A honk from the far end of the queue shows at the edge of the screen, clear of the button.
       spot = camera.to_screen(figure.pose.moved(right: -4.0 - 22.0 / camera.scale).at)
-      at = Point { x: max(40.0, spot.x), y: min(spot.y, camera.height - 30.0) }
+      lowest = camera.height - if camera.is_turned() { 150.0 } else { 30.0 }
+      at = Point { x: max(55.0, spot.x), y: min(spot.y, lowest) }
       tilt = 0.12 * F64(event.tick % 3 - 1)
       pop_up(
         pen,

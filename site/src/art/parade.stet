@@ -37,7 +37,7 @@ pub fn draw_parade(canvas: HTMLCanvasElement, round: Round) {
 
   // The parade takes two rows, with its front half on top.
   (back, front) = (all[..all.size / 2], all[all.size / 2..])
-  scale = min(height / 15.0, width / (spacing + max(length_of(back), length_of(front))))
+  scale = min(height / 18.0, width / (spacing + max(length_of(back), length_of(front))))
   draw_row(pen, front, width, 0.33 * height, scale)
   draw_row(pen, back, width, 0.8 * height, scale)
 }

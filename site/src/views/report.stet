@@ -25,6 +25,9 @@ pub view Report() {
       on.mount={keep_painted(element)}
     ></canvas>
     <p id="tally">{tally(game.round)}</p>
+    if game.round.honks() > 0 {
+      <small class="muted">"The badges show who honked, and how often."</small>
+    }
     <footer>
       <button class="ghost" on.click={game.show_menu(@day)}>"Menu"</button>
       if game.round.stars() > 0 and @day.next() is some(next) {
