@@ -1,7 +1,7 @@
 // The rules only know how far along the lane each vehicle is. This puts them on the map, and
 // steers them smoothly from one side of the road to the other.
 import math { pi }
-import ../rules/car { Car }
+import ../rules/car { Car, standing_gap }
 import ../rules/geometry { Point, Pose, blend }
 import ../rules/lane { Lane }
 import ../rules/oncoming { oncoming_length }
@@ -40,7 +40,9 @@ fn passing_figure(traffic: Traffic, pass: Pass, lag: F64) -> Figure {
   car = pass.car_at(traffic.now)
   nose = lagging(car.nose, car.speed, lag)
   (gone, to_go) = (nose - to_meters(pass.car.nose), to_meters(pass.finish()) - nose)
-  swing = 3.2 + 9.0 * to_meters(pass.car.speed)
+
+  // The vehicle in front may be hardly more than a standing gap away.
+  swing = to_meters(standing_gap + 7 * pass.car.speed)
   front = min(ease(gone / swing), ease((to_go - 1.5) / 6.0))
   rear = min(ease(gone / (swing + 0.7 * to_meters(car.kind.length))), ease(to_go / 6.0))
   (front_offset, rear_offset) =

@@ -57,3 +57,13 @@ test "nor however the button is pressed" (day: Day, spells: [u8; 14]) {
     }
   }
 }
+
+test "a car that pulls out while it's still creeping up on a tractor clears the trailer" {
+  var round = Round(:tuesday)
+  for index, ticks in [65, 20, 143, 45, 95, 22, 20, 31] {
+    for _ in 0..ticks {
+      round.step(index % 2 == 1)
+      expect_no_scrapes(round.traffic)
+    }
+  }
+}
