@@ -18,11 +18,31 @@ pub spec fn is_single_file(cars: [Car]) -> Bool {
   }
 }
 
+// It's the same vehicle a tick later, and has gone forward by no more than its own engine allows.
+pub spec fn is_driven_on(from: Car, to: Car) -> Bool {
+  to.number == from.number
+    and to.kind == from.kind
+    and 0 <= to.speed <= from.kind.top_speed
+    and to.speed <= max(0, from.speed + from.kind.acceleration)
+    and to.nose == from.nose + to.speed
+}
+
+pub spec fn are_driven_on(from: [Car], to: [Car]) -> Bool {
+  to.size == from.size and every place in 0..from.size { is_driven_on(from[place], to[place]) }
+}
+
 // The queue one tick later. The truck and the overtakers have already moved.
 pub fn follow_truck(queue: [Car], truck: Truck, overtakers: [Car]) -> List<Car> {
   proved require is_single_file(queue) and every car in queue { car.nose <= truck.tail() }
   claim is_single_file(result) and every car in result { car.nose <= truck.tail() }
   claim numbers(result) == numbers(queue)
+  claim are_driven_on(queue, result)
+
+  // Patience runs down by a tick for each tick spent crawling, and never behind a parked truck.
+  claim every place, car in result {
+    car.is_held_up == (car.speed <= crawling_speed and not truck.is_parked())
+      and car.waited == queue[place].waited + if car.is_held_up { 1 } else { 0 }
+  }
 
   var moved = List<Car>()
   for car in queue {

@@ -3,7 +3,7 @@ import ./car { Car, Kind, following_speed }
 import ./lane { Lane }
 import ./oncoming { Oncoming, oncoming_length, visible_gap }
 import ./pass { Motion, Opening, Pass, clearance, getaway_speed, plan_pass }
-import ./procession { drive_away, follow_truck, is_single_file, numbers }
+import ./procession { are_driven_on, drive_away, follow_truck, is_single_file, numbers }
 import ./truck { Drive, Truck, cruising_speed }
 import ./units { meter }
 
@@ -150,6 +150,7 @@ pub fn Traffic.is_truck_held(self) -> Bool { @passing.any(pass => pass.truck_lim
 // Moves everything on by a tick.
 pub fn Traffic.advance(edit self, drive: Drive) {
   claim @now == old @now + 1 and @joined == old @joined
+  claim are_driven_on(old @queue, @queue)
 
   // The order changes only when a pass is completed, which puts that car last among those past.
   claim numbers(@queue) == numbers(old @queue)
