@@ -1,3 +1,6 @@
+import ./round { Round }
+import ./week { Day }
+
 fn winding_lane(visibility: Int) -> Lane {
   Lane(
     [:bend(20, 55), :bend(40, -55), :bend(20, 0), :straight(70), :bend(25, 70), :straight(60)],
@@ -45,5 +48,17 @@ test "a driver sees as far as a straight line stays between the hedges" {
     horizon = from + lane.sight(from * meter) / meter
     expect stays_within(lane, from, horizon, hedge_offset + 0.1)
     expect not stays_within(lane, from, horizon + 1, hedge_offset - 0.1)
+  }
+}
+
+test "on each day's own lane, the view stays between the hedges and ends at one, or in the fog" {
+  day = each(Day.all)
+  lane = Round(day).traffic.lane
+  visibility = if day == :thursday { 54 } else { 120 }
+  for from in 0..lane.meters() by 3 {
+    horizon = from + lane.sight(from * meter) / meter
+    farthest = min(from + visibility, lane.meters())
+    expect horizon <= farthest and stays_within(lane, from, horizon, hedge_offset + 0.1)
+    expect horizon == farthest or not stays_within(lane, from, horizon + 1, hedge_offset - 0.1)
   }
 }

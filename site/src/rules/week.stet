@@ -19,7 +19,7 @@ const clear_visibility = 120
 
 pub data Route {
   stretches: List<Stretch>,
-  visibility: Int = clear_visibility,
+  visibility: Size = clear_visibility,
   bins: List<Int>,
   arrivals: List<Arrival>,
   // This is where each oncoming car is when the round starts.
