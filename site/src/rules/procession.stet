@@ -31,12 +31,24 @@ pub spec fn are_driven_on(from: [Car], to: [Car]) -> Bool {
   to.size == from.size and every place in 0..from.size { is_driven_on(from[place], to[place]) }
 }
 
+// A car with its nose here is wholly behind each overtaker that joined before it.
+pub spec fn stays_behind(overtakers: [Car], number: Int, nose: Int) -> Bool {
+  every other in overtakers {
+    other.number >= number or nose <= other.nose - other.kind.length
+  }
+}
+
 // The queue one tick later. The truck and the overtakers have already moved.
 pub fn follow_truck(queue: [Car], truck: Truck, overtakers: [Car]) -> List<Car> {
   proved require is_single_file(queue) and every car in queue { car.nose <= truck.tail() }
   claim is_single_file(result) and every car in result { car.nose <= truck.tail() }
   claim numbers(result) == numbers(queue)
   claim are_driven_on(queue, result)
+  claim every place, car in queue {
+    if is_single_file(overtakers) and stays_behind(overtakers, car.number, car.nose) {
+      stays_behind(overtakers, car.number, result[place].nose)
+    }
+  }
 
   // Patience runs down by a tick for each tick spent crawling, and never behind a parked truck.
   claim every place, car in result {
@@ -65,6 +77,9 @@ pub fn follow_truck(queue: [Car], truck: Truck, overtakers: [Car]) -> List<Car> 
 // Nobody creeps up on the inside of a car that has pulled out ahead of them.
 fn speed_among(car: Car, overtakers: [Car]) -> Int {
   claim result >= 0
+  claim if is_single_file(overtakers) and stays_behind(overtakers, car.number, car.nose) {
+    stays_behind(overtakers, car.number, car.nose + result)
+  }
 
   free_speed = car.kind.speed_up(car.speed)
   nearest = overtakers.last_where(other => other.number < car.number) else return free_speed

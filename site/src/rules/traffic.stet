@@ -3,7 +3,9 @@ import ./car { Car, Kind, following_speed }
 import ./lane { Lane }
 import ./oncoming { Oncoming, oncoming_length, visible_gap }
 import ./pass { Motion, Opening, Pass, clearance, getaway_speed, plan_pass }
-import ./procession { are_driven_on, drive_away, follow_truck, is_single_file, numbers }
+import ./procession {
+  are_driven_on, drive_away, follow_truck, is_single_file, numbers, stays_behind,
+}
 import ./truck { Drive, Truck, cruising_speed }
 import ./units { meter }
 
@@ -27,6 +29,7 @@ pub type Traffic {
   claim every number: Int {
     times_listed(number, @queue, @passing, @past) == if 0 <= number < @joined { 1 } else { 0 }
   }
+  claim every car in @queue { 0 <= car.number < @joined }
 
   // Every pass began with a visible gap that was long enough for it.
   claim every pass in @passing {
@@ -44,6 +47,16 @@ pub type Traffic {
   }
   claim every pass in @passing {
     every car in @past { pass.lands_behind(car, @now) }
+  }
+
+  // Those who haven't pulled out are behind everyone who joined before them and is still following.
+  claim every later in 0..@queue.size {
+    every earlier in 0..later { @queue[earlier].number < @queue[later].number }
+  }
+  claim every pass in @passing {
+    every car in @queue {
+      if pass.car.number < car.number { car.nose <= pass.nose_at(@now) - pass.car.kind.length }
+    }
   }
 
 spec fn times_listed(number: Int, queue: [Car], passing: [Pass], past: [Car]) -> Int {
@@ -167,7 +180,18 @@ pub fn Traffic.advance(edit self, drive: Drive) {
   if @passing.all(pass => truck.nose <= pass.truck_limit) { @truck = truck }
 
   @past = drive_away(@past)
-  @queue = follow_truck(@queue, @truck, @passing.map(pass => pass.car_at(@now)))
+  overtakers = @passing.map(pass => pass.car_at(@now))
+  prove every pass in @passing { pass.nose_at(@now - 1) <= pass.nose_at(@now) }
+  prove every place, pass in @passing {
+    overtakers[place].nose == pass.nose_at(@now)
+      and overtakers[place].kind == pass.car.kind
+      and overtakers[place].number == pass.car.number
+  }
+
+  prove is_single_file(overtakers)
+  prove every car in @queue { stays_behind(overtakers, car.number, car.nose) }
+  @queue = follow_truck(@queue, @truck, overtakers)
+  prove every car in @queue { stays_behind(overtakers, car.number, car.nose) }
   if not @passing.is_empty() and @passing[0].end() == @now {
     @past.push(@passing.remove(0).car_at(@now))
   }
