@@ -37,7 +37,11 @@ pub fn Car.tail(self) -> Int { @nose - @kind.length }
 
 pub fn Car.patience_left(self) -> Int { max(0, @kind.patience - @waited) }
 
-pub fn Car.is_fed_up(self) -> Bool { @patience_left() == 0 }
+pub fn Car.is_fed_up(self) -> Bool {
+  claim result == (@waited >= @kind.patience)
+
+  @patience_left() == 0
+}
 
 pub fn Car.is_honking(self) -> Bool {
   @is_held_up and @is_fed_up() and (@waited - @kind.patience) % honk_interval == 0
@@ -47,6 +51,9 @@ pub fn Car.is_honking(self) -> Bool {
 pub fn Car.margin(self) -> Int {
   // However cross drivers get, they never settle for less road than a pass needs.
   claim result >= 0
+  claim (result > 0) == (@waited < @kind.patience)
+  claim if @waited == 0 { result == 10 * meter }
+  claim if @waited > 0 { result < 10 * meter }
 
   calm_margin * @patience_left() / @kind.patience
 }

@@ -106,6 +106,9 @@ pub fn plan_pass(car: Car, opening: Opening, speed_limit: fn(Int, Int) -> Int) -
   }
 
   claim if result is some(pass) { pass.truck_limit >= opening.truck.nose }
+  claim if result is some(pass) and opening.truck.speed == 0 {
+    pass.truck_limit == opening.truck.nose
+  }
 
   var motion = Motion { nose: car.nose, speed: car.speed }
   var path: List<Motion> = [motion]

@@ -35,6 +35,10 @@ pub type Traffic {
   claim every pass in @passing {
     pass.needed_gap() <= visible_gap(@lane, @oncoming, pass.car, pass.start)
   }
+  // It had the driver's margin to spare, too.
+  claim every pass in @passing {
+    pass.needed_gap() + pass.car.margin() <= visible_gap(@lane, @oncoming, pass.car, pass.start)
+  }
   claim every pass in @passing {
     pass.start <= @now < pass.end() and @truck.nose <= pass.truck_limit
   }
@@ -100,9 +104,19 @@ pub fn Traffic.join(edit self, kind: Kind) {
   @joined += 1
 }
 
-// Lets the first driver who is both willing and able start a pass. `is_waved_on` says that the
-// truck is parked and means to stay there.
-pub fn Traffic.start_pass(edit self, is_waved_on: Bool) {
+// A calm driver passes only a truck that's parked with the button held, and it then has to wait.
+pub spec fn Traffic.may_begin(self, pass: Pass, is_holding: Bool) -> Bool {
+  pass.start == @now
+    and if is_holding and @truck.is_parked() {
+      pass.truck_limit == @truck.nose
+    } else {
+      pass.car.is_fed_up()
+    }
+}
+
+// Lets the first driver who is both willing and able start a pass. `is_holding` says that the
+// player is holding the button, so that a truck that's parked means to stay there.
+pub fn Traffic.start_pass(edit self, is_holding: Bool) {
   // Pulling out gets nobody past, and leaves the rest of the queue as it was.
   claim identical(@past, old @past) and @joined == old @joined
   claim every place, pass in old @passing { @passing.get(place) == pass }
@@ -111,8 +125,10 @@ pub fn Traffic.start_pass(edit self, is_waved_on: Bool) {
       and @passing.last()?.car == (old @queue)[place]
   }
 
+  claim every pass in @passing[(old @passing).size..] { (old self).may_begin(pass, is_holding) }
+
   for place in 0..@queue.size {
-    pass = @decide(@queue[place], is_waved_on and @truck.is_parked()) else continue
+    pass = @decide(@queue[place], is_holding and @truck.is_parked()) else continue
     _ = @queue.remove(place)
     @passing.push(pass)
     return
@@ -128,6 +144,11 @@ fn Traffic.decide(self, car: Car, is_waved_on: Bool) -> Pass? {
       and @truck.nose <= pass.truck_limit
       and pass.needed_gap() <= visible_gap(@lane, @oncoming, car, @now)
       and @has_room_for(pass)
+  }
+
+  claim if result is some(pass) {
+    pass.needed_gap() + car.margin() <= visible_gap(@lane, @oncoming, car, @now)
+      and if is_waved_on { pass.truck_limit == @truck.nose } else { car.is_fed_up() }
   }
 
   if not is_waved_on and not car.is_fed_up() { return none }
@@ -164,6 +185,7 @@ pub fn Traffic.is_truck_held(self) -> Bool { @passing.any(pass => pass.truck_lim
 pub fn Traffic.advance(edit self, drive: Drive) {
   claim @now == old @now + 1 and @joined == old @joined
   claim are_driven_on(old @queue, @queue)
+  claim if old @is_truck_held() and old @truck.is_parked() { @truck.is_parked() }
 
   // The order changes only when a pass is completed, which puts that car last among those past.
   claim numbers(@queue) == numbers(old @queue)

@@ -33,6 +33,7 @@ pub fn Truck.is_parked(self) -> Bool { @speed == 0 and @tuck == full_tuck }
 pub fn Truck.after(self, drive: Drive) -> Truck {
   claim @nose <= result.nose <= @nose + cruising_speed
   claim if @is_parked() and drive == :tuck_in { result.nose == @nose and result.is_parked() }
+  claim if result.is_parked() { result.nose == @nose and result.tuck == full_tuck }
 
   wanted = match drive {
     :cruise => cruising_speed
