@@ -2,6 +2,10 @@
 import ./car { Car }
 import ./lane { Lane }
 import ./oncoming { Oncoming }
+import ./order {
+  gets_past_only_by_finishing, keeps_order_on_road, leaves_queue_only_to_pass, only_joins,
+  order_follows, starts_only_fair_passes,
+}
 import ./traffic { Traffic }
 import ./truck { Drive }
 import ./units { meter, second }
@@ -64,7 +68,16 @@ pub fn Round.stars(self) -> Stars {
 
 // Plays one tick. `is_holding` says whether the player is holding the button.
 pub fn Round.step(edit self, is_holding: Bool) {
-  claim if old @outcome() is not none { identical(self, old self) }
+  spec is_going = old @outcome() is none
+  claim if not is_going { identical(self, old self) }
+  claim if is_going { @traffic.now == old @traffic.now + 1 }
+  claim identical(@traffic.lane, old @traffic.lane) and @traffic.oncoming == old @traffic.oncoming
+
+  // Cars change order only by completing a pass.
+  claim if is_going { leaves_queue_only_to_pass(old @traffic, @traffic) }
+  claim starts_only_fair_passes(old @traffic, @traffic, is_holding)
+  claim gets_past_only_by_finishing(old @traffic, @traffic)
+  claim keeps_order_on_road(old @traffic, @traffic)
 
   if @outcome() is not none { return }
   past_before = @traffic.past.size
@@ -73,12 +86,20 @@ pub fn Round.step(edit self, is_holding: Bool) {
   @traffic.advance(@drive(is_holding))
   @note_drivers(past_before)
   @collect_bin()
+  proof order_follows(old @traffic, @traffic)
 }
 
 fn Round.admit_arrivals(edit self) {
+  claim only_joins(old @traffic, @traffic)
+
   arrival = @route.arrivals.get(@arrivals_made) else return
   if @traffic.truck.nose < arrival.at * meter { return }
-  for kind in arrival.kinds { @traffic.join(kind) }
+  for kind in arrival.kinds {
+    invariant only_joins(old @traffic, @traffic)
+
+    @traffic.join(kind)
+  }
+
   @arrivals_made += 1
 }
 

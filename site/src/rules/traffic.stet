@@ -63,7 +63,7 @@ pub type Traffic {
     }
   }
 
-spec fn times_listed(number: Int, queue: [Car], passing: [Pass], past: [Car]) -> Int {
+pub spec fn times_listed(number: Int, queue: [Car], passing: [Pass], past: [Car]) -> Int {
   numbers(queue).count(other => other == number)
     + passing.count(pass => pass.car.number == number)
     + numbers(past).count(other => other == number)
@@ -95,7 +95,8 @@ pub fn Traffic.following(self) -> Int {
 
 pub fn Traffic.join(edit self, kind: Kind) {
   claim @joined == old @joined + 1 and numbers(@queue) == numbers(old @queue) + [old @joined]
-  claim identical(@past, old @past) and identical(@passing, old @passing)
+  claim identical(self, Traffic { ..old self, joined: @joined, queue: @queue })
+  claim @queue[..@queue.size - 1] == old @queue and @queue.last()?.kind == kind
 
   var nose = @truck.tail() - joining_distance
   if @queue.last() is some(last) { nose = min(nose, last.tail() - joining_gap) }
@@ -202,6 +203,10 @@ pub fn Traffic.advance(edit self, drive: Drive) {
   if @passing.all(pass => truck.nose <= pass.truck_limit) { @truck = truck }
 
   @past = drive_away(@past)
+  prove every pass in @passing {
+    every car in @past { pass.lands_behind(car, @now) }
+  }
+
   overtakers = @passing.map(pass => pass.car_at(@now))
   prove every pass in @passing { pass.nose_at(@now - 1) <= pass.nose_at(@now) }
   prove every place, pass in @passing {

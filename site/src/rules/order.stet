@@ -1,0 +1,130 @@
+// What one tick may do to the order of the cars. `Round.step` claims these, and none of it runs.
+import ./car { Car }
+import ./procession { is_driven_on, numbers }
+import ./traffic { Traffic, times_listed }
+
+// Newcomers have been added at the back of the queue, and nothing else has changed.
+pub spec fn only_joins(before: Traffic, after: Traffic) -> Bool {
+  after.queue.size >= before.queue.size
+    and after.queue[..before.queue.size] == before.queue
+    and identical(after.passing, before.passing)
+    and identical(after.past, before.past)
+    and identical(after.lane, before.lane)
+    and identical(after.oncoming, before.oncoming)
+    and after.truck == before.truck
+    and after.now == before.now
+}
+
+// Each car in the queue has either driven on in it, or has just pulled out from where it was.
+pub spec fn leaves_queue_only_to_pass(before: Traffic, after: Traffic) -> Bool {
+  every car in before.queue {
+    (any moved in after.queue { is_driven_on(car, moved) })
+      or any pass in after.passing { pass.car == car and pass.start == before.now }
+  }
+}
+
+pub spec fn starts_only_fair_passes(before: Traffic, after: Traffic, is_holding: Bool) -> Bool {
+  every pass in after.passing {
+    before.passing.has(pass) or before.may_begin(pass, is_holding)
+  }
+}
+
+// A pass goes on as planned until its last tick, which puts its car last among those that are past.
+pub spec fn gets_past_only_by_finishing(before: Traffic, after: Traffic) -> Bool {
+  (every pass in before.passing { pass.end() == after.now or after.passing.has(pass) })
+    and if before.passing.first() is some(pass) and pass.end() == after.now {
+      numbers(after.past) == numbers(before.past) + [pass.car.number]
+        and after.past.last()?.kind == pass.car.kind
+        and after.past.last()?.nose == pass.nose_at(after.now)
+    } else {
+      numbers(after.past) == numbers(before.past)
+    }
+}
+
+// The harm, judged by where the cars really are and not by how they're listed. Of the vehicles that
+// were in the truck's lane and still are, no two have changed places.
+pub spec fn keeps_order_on_road(before: Traffic, after: Traffic) -> Bool {
+  every car in before.queue + before.past {
+    every moved in after.queue + after.past {
+      if moved.number == car.number {
+        (car.nose < before.truck.nose) == (moved.nose < after.truck.nose)
+          and every other in before.queue + before.past {
+            every other_moved in after.queue + after.past {
+              if other_moved.number == other.number {
+                (car.nose < other.nose) == (moved.nose < other_moved.nose)
+              }
+            }
+          }
+      }
+    }
+  }
+}
+
+pub proof fn order_follows(before: Traffic, after: Traffic) {
+  require gets_past_only_by_finishing(before, after)
+  claim keeps_order_on_road(before, after)
+
+  no_number_is_shared(before)
+  no_number_is_shared(after)
+  prove after.past.size >= before.past.size
+  prove every place, car in before.past { numbers(after.past)[place] == car.number }
+  prove every place, car in before.past { after.past[place].number == car.number }
+  prove every car in before.past {
+    every moved in after.queue { car.number != moved.number }
+  }
+
+  prove every place in before.past.size..after.past.size {
+    numbers(after.past)[place] == before.passing.first()?.car.number
+  }
+
+  prove every car in before.queue {
+    every moved in after.past { car.number != moved.number }
+  }
+}
+
+proof fn no_number_is_shared(traffic: Traffic) {
+  claim every later in 0..traffic.past.size {
+    every earlier in 0..later { traffic.past[earlier].number != traffic.past[later].number }
+  }
+
+  claim every car in traffic.queue {
+    (every other in traffic.past { other.number != car.number })
+      and every pass in traffic.passing { pass.car.number != car.number }
+  }
+
+  prove every later in 0..traffic.past.size {
+    every earlier in 0..later { traffic.past[earlier].number != traffic.past[later].number }
+  } by {
+    prove times_listed(traffic.past[later].number, traffic.queue, traffic.passing, traffic.past)
+      <= 1
+    is_counted(traffic.past, later)
+  }
+
+  prove every place, car in traffic.queue {
+    (every other in traffic.past { other.number != car.number })
+      and every pass in traffic.passing { pass.car.number != car.number }
+  } by {
+    prove times_listed(car.number, traffic.queue, traffic.passing, traffic.past) <= 1
+    is_counted(traffic.queue, place)
+    count_range(numbers(traffic.past), other => other == car.number)
+    count_range(traffic.passing, pass => pass.car.number == car.number)
+    prove every at, other in traffic.past { numbers(traffic.past)[at] == other.number }
+  }
+}
+
+// A car's number is counted once, or more if an earlier car has it too.
+proof fn is_counted(cars: [Car], place: Int) {
+  require 0 <= place < cars.size
+
+  spec number = cars[place].number
+  spec times = numbers(cars).count(other => other == number)
+  claim times >= 1
+  claim every earlier in 0..place { cars[earlier].number != number or times >= 2 }
+
+  all = numbers(cars)
+  count_with(all, place, -1 - number, other => other == number)
+  count_range(all.with_item_at(place, -1 - number), other => other == number)
+  prove every earlier in 0..place {
+    all.with_item_at(place, -1 - number)[earlier] == cars[earlier].number
+  }
+}
