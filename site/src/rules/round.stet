@@ -7,7 +7,7 @@ import ./order {
   order_follows, starts_only_fair_passes,
 }
 import ./traffic { Traffic }
-import ./truck { Drive }
+import ./truck { Drive, Truck, cruising_speed }
 import ./units { meter, second }
 import ./week { Day, Route, Stars }
 
@@ -32,6 +32,51 @@ pub type Round {
   pub readonly bins_collected: Int = 0,
   pub readonly events: List<Event> = [],
   arrivals_made: Int = 0,
+}
+  claim is_playable(@route, @traffic.lane.meters() - run_out)
+  claim @traffic.lane.visibility == @route.visibility
+  claim 0 <= @traffic.now <= @route.seconds * second
+
+  // The bins that have been emptied are just those that the truck's arm has reached.
+  claim 0 <= @bins_collected <= @route.bins.size
+  claim every index, bin in @route.bins {
+    (index < @bins_collected) == (bin * meter <= @traffic.truck.nose - arm_setback)
+  }
+
+  // Cars join on the tick after the truck gets to their turning.
+  claim 0 <= @arrivals_made <= @route.arrivals.size
+  claim every index, arrival in @route.arrivals {
+    if index < @arrivals_made {
+      arrival.at * meter <= @traffic.truck.nose
+    } else {
+      @traffic.truck.nose < arrival.at * meter + cruising_speed
+    }
+  }
+  claim @traffic.joined == @route.arrivals[..@arrivals_made].sum(arrival => arrival.kinds.size)
+
+// A tick deals with one bin and one arrival at most, so each has to be farther on than the last,
+// and lie between the start and the depot.
+spec fn is_playable(route: Route, depot: Int) -> Bool {
+  (every index, bin in route.bins {
+    start_line < bin * meter + arm_setback <= depot * meter
+      and every earlier in 0..index { route.bins[earlier] < bin }
+  })
+    and every index, arrival in route.arrivals {
+      start_line <= arrival.at * meter < depot * meter
+        and every earlier in 0..index { route.arrivals[earlier].at < arrival.at }
+    }
+}
+
+pub proof fn a_finished_round_is_complete(round: Round) {
+  claim if round.outcome() == :on_time {
+    round.bins_collected == round.route.bins.size
+      and round.traffic.joined == round.route.arrivals.sum(arrival => arrival.kinds.size)
+      and round.traffic.now <= round.route.seconds * second
+  }
+}
+
+pub proof fn nobody_passes_into_the_fog(round: Round) {
+  claim every pass in round.traffic.passing { pass.needed_gap() <= round.route.visibility * meter }
 }
 
 pub fn Round.new(day: Day) -> Round {
@@ -84,13 +129,20 @@ pub fn Round.step(edit self, is_holding: Bool) {
   @admit_arrivals()
   @traffic.start_pass(is_holding)
   @traffic.advance(@drive(is_holding))
-  @note_drivers(past_before)
-  @collect_bin()
+  note_drivers(edit @events, @traffic, past_before)
+  if distance_to_bin(@route, @bins_collected, @traffic.truck) is some(distance) and distance <= 0 {
+    @events.push(Event { tick: @traffic.now, what: :collected(@bins_collected) })
+    @bins_collected += 1
+  }
+
   proof order_follows(old @traffic, @traffic)
 }
 
 fn Round.admit_arrivals(edit self) {
   claim only_joins(old @traffic, @traffic)
+  claim every index in @arrivals_made..@route.arrivals.size {
+    @traffic.truck.nose < @route.arrivals[index].at * meter
+  }
 
   arrival = @route.arrivals.get(@arrivals_made) else return
   if @traffic.truck.nose < arrival.at * meter { return }
@@ -105,30 +157,24 @@ fn Round.admit_arrivals(edit self) {
 
 fn Round.drive(self, is_holding: Bool) -> Drive {
   if is_holding { return :tuck_in }
-  if @distance_to_bin() is some(distance) and distance <= slowing_distance {
+  if distance_to_bin(@route, @bins_collected, @traffic.truck) is some(distance)
+      and distance <= slowing_distance {
     :collect
   } else {
     :cruise
   }
 }
 
-fn Round.distance_to_bin(self) -> Int? {
-  bin = try @route.bins.get(@bins_collected)
-  bin * meter - (@traffic.truck.nose - arm_setback)
+fn distance_to_bin(route: Route, index: Int, truck: Truck) -> Int? {
+  bin = try route.bins.get(index)
+  bin * meter - (truck.nose - arm_setback)
 }
 
-fn Round.collect_bin(edit self) {
-  if @distance_to_bin() is some(distance) and distance <= 0 {
-    @events.push(Event { tick: @traffic.now, what: :collected(@bins_collected) })
-    @bins_collected += 1
-  }
-}
-
-fn Round.note_drivers(edit self, past_before: Int) {
-  tick = @traffic.now
-  for car in @traffic.queue {
-    if car.is_honking() { @events.push(Event { tick, what: :honked(car) }) }
+fn note_drivers(edit events: List<Event>, traffic: Traffic, past_before: Int) {
+  tick = traffic.now
+  for car in traffic.queue {
+    if car.is_honking() { events.push(Event { tick, what: :honked(car) }) }
   }
 
-  for car in @traffic.past[past_before..] { @events.push(Event { tick, what: :passed(car) }) }
+  for car in traffic.past[past_before..] { events.push(Event { tick, what: :passed(car) }) }
 }

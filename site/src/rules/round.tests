@@ -53,3 +53,28 @@ test "however the button is pressed, only a completed pass changes the order" (
     }
   }
 }
+
+// Two short stops leave time to finish on any day, even if the truck then has to wait for a pass.
+test "a round with stops empties each bin once, and is joined by just the day's vehicles" (
+  day: Day,
+  stops: [(u16, u8); 2],
+) {
+  set_time_limit(120s)
+  var round = Round(day)
+  for (driving, holding) in stops {
+    for _ in 0..Int(driving) % 800 { round.step(false) }
+    for _ in 0..Int(holding) % 32 { round.step(true) }
+  }
+
+  while round.outcome() is none { round.step(false) }
+  expect round.outcome() == :on_time
+
+  emptied =
+    round.events.filter_map(event => if event.what is :collected(bin) { some(bin) } else { none })
+  expect emptied == List.filled_by(day.route().bins.size, bin => bin)
+
+  traffic = round.traffic
+  cars = traffic.past + traffic.passing.map(pass => pass.car) + traffic.queue
+  expect cars.sorted_by(car => car.number).map(car => car.kind)
+    == day.route().arrivals.flat_map(arrival => arrival.kinds)
+}

@@ -186,6 +186,7 @@ pub fn Traffic.is_truck_held(self) -> Bool { @passing.any(pass => pass.truck_lim
 pub fn Traffic.advance(edit self, drive: Drive) {
   claim @now == old @now + 1 and @joined == old @joined
   claim are_driven_on(old @queue, @queue)
+  claim old @truck.nose <= @truck.nose <= old @truck.nose + cruising_speed
   claim if old @is_truck_held() and old @truck.is_parked() { @truck.is_parked() }
 
   // The order changes only when a pass is completed, which puts that car last among those past.
