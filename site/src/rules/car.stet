@@ -43,7 +43,15 @@ pub fn Car.is_fed_up(self) -> Bool {
   @patience_left() == 0
 }
 
+// A driver who is held up honks as their patience runs out, and then every four seconds.
+pub spec fn honks_now(car: Car) -> Bool {
+  overdue = car.waited - car.kind.patience
+  car.is_held_up and overdue >= 0 and overdue % (4 * second) == 0
+}
+
 pub fn Car.is_honking(self) -> Bool {
+  claim result == honks_now(self)
+
   @is_held_up and @is_fed_up() and (@waited - @kind.patience) % honk_interval == 0
 }
 

@@ -1,5 +1,5 @@
 // One day's round: the traffic, the bins, the clock and the score.
-import ./car { Car }
+import ./car { Car, honks_now }
 import ./lane { Lane }
 import ./oncoming { Oncoming }
 import ./order {
@@ -22,6 +22,8 @@ const slowing_distance = 4 * meter
 
 pub type Happening = honked(Car) | passed(Car) | collected(bin: Int)
 pub data Event { tick: Int, what: Happening }
+
+fn is_honk(event: Event) -> Bool { event.what is :honked(_) }
 
 pub type Outcome = on_time | too_late
 
@@ -92,7 +94,7 @@ pub fn Round.ticks_left(self) -> Int { @route.seconds * second - @traffic.now }
 
 pub fn Round.seconds_left(self) -> Int { @ticks_left().ceil_div(second) }
 
-pub fn Round.honks(self) -> Int { @events.count(event => event.what is :honked(_)) }
+pub fn Round.honks(self) -> Int { @events.count(is_honk) }
 
 pub fn Round.honks_by(self, number: Int) -> Int {
   @events.count(event => event.what is :honked(car) and car.number == number)
@@ -123,6 +125,10 @@ pub fn Round.step(edit self, is_holding: Bool) {
   claim starts_only_fair_passes(old @traffic, @traffic, is_holding)
   claim gets_past_only_by_finishing(old @traffic, @traffic)
   claim keeps_order_on_road(old @traffic, @traffic)
+
+  // Each honk is counted once, and none is ever held against a truck that has pulled over.
+  claim if is_going { @honks() == old @honks() + @traffic.queue.count(honks_now) }
+  claim if @traffic.truck.is_parked() { @honks() == old @honks() }
 
   if @outcome() is not none { return }
   past_before = @traffic.past.size
@@ -171,6 +177,8 @@ fn distance_to_bin(route: Route, index: Int, truck: Truck) -> Int? {
 }
 
 fn note_drivers(edit events: List<Event>, traffic: Traffic, past_before: Int) {
+  claim events.count(is_honk) == (old events).count(is_honk) + traffic.queue.count(honks_now)
+
   tick = traffic.now
   for car in traffic.queue {
     if car.is_honking() { events.push(Event { tick, what: :honked(car) }) }

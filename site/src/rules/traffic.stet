@@ -188,6 +188,11 @@ pub fn Traffic.advance(edit self, drive: Drive) {
   claim are_driven_on(old @queue, @queue)
   claim old @truck.nose <= @truck.nose <= old @truck.nose + cruising_speed
   claim if old @is_truck_held() and old @truck.is_parked() { @truck.is_parked() }
+  claim if @truck.is_parked() {
+    every place, car in @queue {
+      not car.is_held_up and car.waited == (old @queue)[place].waited
+    }
+  }
 
   // The order changes only when a pass is completed, which puts that car last among those past.
   claim numbers(@queue) == numbers(old @queue)
