@@ -96,10 +96,10 @@ fn finish() {
   enter(:finished)
   sound.play_ending(@round.outcome() == :on_time)
   @is_new_best = false
-  if @round.outcome() != :on_time { return }
 
-  day = @round.day
-  score = Score { honks: @round.honks(), seconds_left: @round.seconds_left() }
+  finished = @round
+  day = finished.day
+  score = finished.score() else return
   @is_new_best = @logbook.best(day) is some(best) and score.beats(best)
   @saved.change(it => it.enter(day, score))
 }

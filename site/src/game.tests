@@ -68,6 +68,17 @@ test "three well-placed stops earn three stars, which are still there after a re
   expect tab.count(css("[aria-label=Monday] .earned")) == 3 and tab.count(css(".earned")) == 3
 }
 
+test "a saved best of -7 honks isn't shown, and the next finished round takes its place" {
+  set_time_limit(240s)
+  tab = open_menu()
+  tab.store(:local, "logbook", `{"scores":{"monday":{"honks":-7,"seconds_left":30}}}`)
+  expect figure(tab, "target") == "Three stars for 2 honks or fewer."
+  expect tab.count(css(".earned")) == 0
+  tab.click("Start Monday's round")
+  wait(80s)
+  expect tab.stored(:local, "logbook") == `{"scores":{"monday":{"honks":50,"seconds_left":42}}}`
+}
+
 test "random clicks and keys break nothing, even with a damaged logbook" {
   set_time_limit(240s)
   tab = open_menu()

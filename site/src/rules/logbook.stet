@@ -9,13 +9,24 @@ pub fn Score.beats(self, other: Score) -> Bool {
   @honks < other.honks or (@honks == other.honks and @seconds_left > other.seconds_left)
 }
 
+pub fn Score.is_possible_on(self, day: Day) -> Bool {
+  @honks >= 0 and 0 <= @seconds_left <= day.route().seconds
+}
+
 // The keys are the days' names.
 pub type Logbook { scores: Map<Text, Score> = Map() }
 pub Logbook is Json
 
 pub fn Logbook.new() -> Logbook { Logbook {} }
 
-pub fn Logbook.best(self, day: Day) -> Score? { @scores.get(day.name) }
+// What's saved may have been damaged. That's checked here and not by Score's type, since one bad
+// day would then make the whole week unreadable.
+pub fn Logbook.best(self, day: Day) -> Score? {
+  claim if result is some(best) { best.honks >= 0 and best.is_possible_on(day) }
+
+  score = try @scores.get(day.name)
+  if score.is_possible_on(day) { score } else { none }
+}
 
 pub fn Logbook.stars(self, day: Day) -> Int {
   best = @best(day) else return 0
@@ -23,10 +34,18 @@ pub fn Logbook.stars(self, day: Day) -> Int {
 }
 
 pub fn Logbook.enter(edit self, day: Day, score: Score) {
+  proved require score.is_possible_on(day)
+
   // A noisier round never replaces a quieter one, and the other days are left alone.
   claim @best(day) is some(best)
     and best.honks == min(score.honks, (old @best(day))?.honks else score.honks)
   claim every other: Day { other == day or @best(other) == old @best(other) }
+
+  // Time breaks a tie.
+  claim @best(day) == score or @best(day) == old @best(day)
+  claim if old @best(day) is some(earlier) and earlier.honks == score.honks {
+    @best(day)?.seconds_left == max(earlier.seconds_left, score.seconds_left)
+  }
 
   if @best(day) is some(best) and not score.beats(best) { return }
   @scores[day.name] = score

@@ -11,3 +11,18 @@ test "fewer honks win, and time breaks a tie" {
 test "a star is earned right up to its limit" {
   expect [0, 2, 3, 15, 16].map(honks => Day.monday.route().stars_for(honks)) == [3, 3, 2, 2, 1]
 }
+
+test "a saved best that no round could earn is ignored and replaced, and the other days are kept" {
+  (honks, seconds) = each((-7, 30), (-1, 30), (0, -1), (0, 121))
+  var logbook = json.decode<Logbook>(
+    `{"scores":{"friday":{"honks":0,"seconds_left":0},"monday":`
+      + json.encode(Score { honks, seconds_left: seconds })
+      + `}}`
+  )
+  expect logbook.best(:monday) is none
+  expect Day.all.map(day => logbook.stars(day)) == [0, 0, 0, 0, 3]
+
+  logbook.enter(:monday, Score { honks: 50, seconds_left: 42 })
+  expect logbook.best(:monday) == Score { honks: 50, seconds_left: 42 }
+  expect logbook.best(:friday) == Score { honks: 0, seconds_left: 0 }
+}

@@ -1,6 +1,7 @@
 // One day's round: the traffic, the bins, the clock and the score.
 import ./car { Car, honks_now }
 import ./lane { Lane }
+import ./logbook { Score }
 import ./oncoming { Oncoming }
 import ./order {
   gets_past_only_by_finishing, keeps_order_on_road, leaves_queue_only_to_pass, only_joins,
@@ -35,6 +36,7 @@ pub type Round {
   pub readonly events: List<Event> = [],
   arrivals_made: Int = 0,
 }
+  claim @route == @day.route()
   claim is_playable(@route, @traffic.lane.meters() - run_out)
   claim @traffic.lane.visibility == @route.visibility
   claim 0 <= @traffic.now <= @route.seconds * second
@@ -111,6 +113,15 @@ pub fn Round.stars(self) -> Stars {
   claim (result > 0) == (@outcome() == :on_time)
 
   if @outcome() == :on_time { @route.stars_for(@honks()) } else { 0 }
+}
+
+// What goes in the logbook.
+pub fn Round.score(self) -> Score? {
+  claim (result is not none) == (@outcome() == :on_time)
+  claim if result is some(score) { score.honks == @honks() and score.is_possible_on(@day) }
+
+  if @outcome() != :on_time { return none }
+  Score { honks: @honks(), seconds_left: @seconds_left() }
 }
 
 // Plays one tick. `is_holding` says whether the player is holding the button.
