@@ -2,6 +2,7 @@ import test_tabs { BoundingBox, BrowserTab, TestColor, css, wait }
 import ./art/camera { follow }
 import ./helpers { figure, open_menu, start_monday }
 import ./rules/round { Round }
+import ./rules/week { Day }
 
 with test_tabs
 
@@ -67,17 +68,69 @@ test "a bin waits, full, at the first gate" {
   expect color_at(tab, 70.0, 88.17, 5.55) == TestColor { r: 0xf1, g: 0xf3, b: 0xec, a: 255 }
 }
 
+const phones = [(360, 640), (740, 360), (640, 360), (320, 568), (568, 320)]
+
+fn screen_box(width: Int, height: Int) -> BoundingBox {
+  BoundingBox { x: 0.0, y: 0.0, width: F64(width), height: F64(height) }
+}
+
+fn is_inside(box: BoundingBox, frame: BoundingBox, margin: F64 = 0.0) -> Bool {
+  frame.x + margin <= box.x <= frame.x + frame.width - margin - box.width
+    and frame.y + margin <= box.y <= frame.y + frame.height - margin - box.height
+}
+
+// A card hides whatever overflows it, so it's not enough for its parts to be on the screen. The
+// margin is for the card's border, and a button's shadow and focus ring.
+fn expect_card_fits(tab: BrowserTab, card: Str, screen: BoundingBox) {
+  frame = tab.bounding_box(css(card))
+  parts = tab.bounding_boxes(css("{card} :is(h1, h2, p, canvas, button)"))
+  expect is_inside(frame, screen) and parts.size >= 5
+  for part in parts { expect is_inside(part, frame, margin: 7.0) }
+}
+
 test "the controls fit a phone, either way up" {
-  (width, height) = each((360, 640), (740, 360))
+  set_time_limit(240s)
+  (width, height) = each(phones)
+  screen = screen_box(width, height)
   tab = open_menu()
   tab.resize(width, height)
-  var boxes: List<BoundingBox> = [
-    tab.bounding_box("Start Monday's round"),
-    tab.bounding_box(css("h1")),
-  ]
+  expect_card_fits(tab, "section", screen)
+
   tab.click("Start Monday's round")
-  boxes += tab.bounding_boxes(css(".board, .tools, #mirror, #hold"))
-  for box in boxes {
-    expect 0.0 <= box.x <= F64(width) - box.width and 0.0 <= box.y <= F64(height) - box.height
+  boxes = tab.bounding_boxes(css(".board, .tools, #mirror, #hold"))
+  expect boxes.size == 4
+  for index, box in boxes {
+    expect is_inside(box, screen) and not boxes[..index].any(other => other.overlaps(box))
+  }
+
+  tab.click("Pause")
+  wait(1s)
+  expect_card_fits(tab, "dialog", screen)
+}
+
+test "the menu fits a phone on every day, with a best to show" {
+  set_time_limit(240s)
+  tab = open_menu()
+  bests = Day.all.map(day => "\"{day.name}\":" + `{"honks":100,"seconds_left":9}`)
+  tab.store(:local, "logbook", `{"scores":{` + bests.join(",") + `}}`)
+  for day in Day.all {
+    tab.click(day.label)
+    expect figure(tab, "target").ends_with("Your best is 100.")
+    for (width, height) in phones {
+      tab.resize(width, height)
+      expect_card_fits(tab, "section", screen_box(width, height))
+    }
+  }
+}
+
+test "a report with a new best and three buttons fits a phone" {
+  set_time_limit(240s)
+  tab = start_monday()
+  tab.store(:local, "logbook", `{"scores":{"monday":{"honks":100,"seconds_left":9}}}`)
+  wait(80s)
+  expect tab.is_visible("Your best yet")
+  for (width, height) in phones {
+    tab.resize(width, height)
+    expect_card_fits(tab, "dialog", screen_box(width, height))
   }
 }

@@ -51,8 +51,12 @@ h1 small { display: block; color: var(--primary-text); font-size: 0.5em; font-we
 }
 
 @media (max-height: 480px) {
-  section { right: var(--edge); gap: 8px; width: 22rem }
+  section { right: var(--edge); gap: 6px; width: 25.5rem; padding-block: 8px }
   #blurb b { display: inline }
   h1 { font-size: 1.2rem }
   button.big { height: 42px; font-size: 1rem }
+}
+
+@media (max-height: 350px) {
+  section { width: 34rem }
 }

@@ -7,10 +7,19 @@ canvas { display: block; width: 100%; height: clamp(104px, 23vmin, 184px); borde
 small { display: block; margin-top: 0 }
 footer { justify-content: center }
 
+@media (max-height: 600px) {
+  small { display: none }
+}
+
 @media (max-height: 480px) {
   /* This leaves room below for the notice that a score could not be saved. */
   .report { margin-top: var(--edge); padding-block: 10px }
   .report > * { margin-block: 4px 0 }
   h2 { font-size: 1.3rem }
-  small { display: none }
+}
+
+@media (max-height: 350px) {
+  .report { max-height: calc(100% - 2 * var(--edge)); padding-inline: 8px }
+  .rating, .report h2 { font-size: 1.2rem }
+  p { font-size: 0.8rem }
 }
