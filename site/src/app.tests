@@ -60,6 +60,19 @@ test "a stop just before the first straight lets both commuters past without a h
   expect (figure(tab, "following"), figure(tab, "past"), figure(tab, "honks")) == ("0", "2", "0")
 }
 
+test "the mirror is green for a tractor with a long view, but not while others overtake it" {
+  set_time_limit(240s)
+  tab = open_menu()
+  tab.click("Friday")
+  tab.click("Start Friday's round")
+  wait(72750ms)
+  expect figure(tab, "mirror").starts_with("Tractor sees") and tab.count(css("#mirror.clear")) == 1
+  tab.key_down("space")
+  wait(3s)
+  expect figure(tab, "mirror") == "Tractor is waiting their turn."
+  expect tab.count(css("#mirror.clear")) == 0
+}
+
 test "a bin waits, full, at the first gate" {
   tab = start_monday()
   tab.key_down("space")

@@ -1,6 +1,6 @@
 // Puts one frame of the picture together.
 import browser
-import ../rules/advice { outlook }
+import ../rules/advice { is_close, outlook }
 import ../rules/round { Round }
 import ../rules/units { to_meters }
 import ../rules/traffic { Traffic }
@@ -79,7 +79,9 @@ fn draw_guides(pen: Pen, round: Round, lag: F64) {
     draw_good_spots(pen, traffic, driver, round.finish_line())
   }
 
-  if outlook(traffic) is some(view) { draw_sight(pen, traffic.lane, view, lag) }
+  if outlook(traffic) is some(view) and is_close(traffic, view.driver) {
+    draw_sight(pen, traffic.lane, view, lag)
+  }
 }
 
 fn draw_vehicles(pen: Pen, traffic: Traffic, lag: F64) {

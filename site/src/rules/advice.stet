@@ -7,30 +7,59 @@ import ./traffic { Traffic }
 import ./truck { stopping_distance, truck_length }
 import ./units { meter }
 
-// A driver who is farther behind the truck than this is still catching up.
+// A driver who is farther behind the truck than this has no beam, and isn't worth stopping for.
 const close_behind = 30 * meter
 
 const shortest_stop = 2 * stopping_distance
 
 const standing_needs: List<Int> = Kind.all.map(standing_need)
 
-pub data Outlook {
-  driver: Car,
-  sees: Int,
-  // This is the gap that the driver would take if the truck were parked.
-  wants: Int,
-  // Whether the view would be long enough, but for an oncoming car.
-  is_blocked: Bool,
-}
+// Whether a driver would go if the truck were parked, or else what's stopping them.
+pub type Prospect = clear | short_view | car_coming | waiting_turn | catching_up
 
-pub fn Outlook.is_clear(self) -> Bool { @sees >= @wants }
+pub type Outlook {
+  pub readonly driver: Car,
+  pub readonly sees: Int,
+  // This is the gap that the driver would take if the truck were parked.
+  pub readonly wants: Int,
+  pub readonly prospect: Prospect,
+}
+  claim if @prospect == :clear { @sees >= @wants }
+  claim if @prospect is :short_view | :car_coming { @sees < @wants }
+
+pub fn Outlook.is_clear(self) -> Bool { @prospect == :clear }
 
 pub fn outlook(traffic: Traffic) -> Outlook? {
+  claim result?.driver == traffic.queue.first()
+
   driver = try traffic.queue.first()
-  if driver.nose < traffic.truck.tail() - close_behind { return none }
   sees = max(0, visible_gap(traffic.lane, traffic.oncoming, driver, traffic.now))
+
+  // Once the truck is parked there's nothing to forecast, since the driver can be asked.
+  if traffic.truck.is_parked() and traffic.decide(driver, true) is some(pass) {
+    return Outlook { driver, sees, wants: pass.needed_gap() + driver.margin(), prospect: :clear }
+  }
+
   wants = wanted_gap(driver)
-  Outlook { driver, sees, wants, is_blocked: sees < wants <= traffic.lane.sight(driver.nose) }
+  Outlook { driver, sees, wants, prospect: forecast(traffic, driver, sees, wants) }
+}
+
+// This is for a driver who has turned down a parked truck, or hasn't been offered one.
+fn forecast(traffic: Traffic, driver: Car, sees: Int, wants: Int) -> Prospect {
+  if is_close(traffic, driver) {
+    if sees < wants {
+      return if traffic.lane.sight(driver.nose) < wants { :short_view } else { :car_coming }
+    }
+
+    is_overtaken = traffic.passing.any(pass => pass.car_at(traffic.now).tail() < driver.nose)
+    if not traffic.truck.is_parked() and not is_overtaken { return :clear }
+  }
+
+  if traffic.passing.is_empty() { :catching_up } else { :waiting_turn }
+}
+
+pub fn is_close(traffic: Traffic, driver: Car) -> Bool {
+  driver.nose >= traffic.truck.tail() - close_behind
 }
 
 fn wanted_gap(driver: Car) -> Int { standing_needs[Int(driver.kind)] + driver.margin() }
@@ -55,6 +84,7 @@ pub fn good_stretches(lane: Lane, driver: Car, truck_nose: Int) -> List<(Int, In
 // A simple player, who stops wherever that would help. It drives the truck behind the menu.
 pub fn should_yield(traffic: Traffic) -> Bool {
   view = outlook(traffic) else return false
+  if not is_close(traffic, view.driver) { return false }
   room = if traffic.truck.tuck > 0 { 0 } else { shortest_stop }
   [0, room].all(ahead => is_good_spot(traffic.lane, view.driver, traffic.truck.nose + ahead))
 }

@@ -20,7 +20,7 @@ test "a driver pulls out at just those spots that the advice calls good" {
     traffic.start_pass(true)
     has_gone = traffic.queue.is_empty()
     expect is_good_spot(lane, view.driver, meters * meter) == has_gone
-    expect view.is_clear() == has_gone and not view.is_blocked
+    expect view.prospect == if has_gone { :clear } else { :short_view }
     if has_gone { passes += 1 }
   }
 
@@ -41,7 +41,83 @@ test "the advice blames an oncoming car when it's all that is in the way" {
     Oncoming { start: 200 * meter },
   ])
   view = outlook(traffic) else panic("the driver has caught up")
-  expect (view.sees, view.wants, view.is_blocked) == (29_500, 55_300, true)
+  expect (view.sees, view.wants, view.prospect) == (29_500, 55_300, :car_coming)
+}
+
+// Whether the first driver would pull out on this tick, with the button held.
+fn goes_now(take traffic: Traffic) -> Bool {
+  driver = traffic.queue[0]
+  traffic.start_pass(true)
+  traffic.passing.any(pass => pass.car == driver)
+}
+
+fn expect_true_advice(traffic: Traffic) {
+  expect (outlook(traffic) is none) == traffic.queue.is_empty()
+  view = outlook(traffic) else return
+  driver = view.driver
+  if traffic.truck.is_parked() { expect view.is_clear() == goes_now(traffic) }
+
+  expect match view.prospect {
+    :clear => traffic.passing.all(pass => pass.car_at(traffic.now).tail() >= driver.nose)
+    :short_view => traffic.lane.sight(driver.nose) < view.wants
+    :car_coming => traffic.oncoming.any(other => {
+      driver.tail() - 4400 <= other.nose_at(traffic.now) < driver.nose + view.wants
+    })
+    :waiting_turn => not traffic.passing.is_empty()
+    :catching_up => driver.speed > 0 and driver.nose < traffic.truck.tail() - standing_gap
+  }
+}
+
+// The truck first drives for long enough to gather a procession. Then each of `spells` is a number
+// of ticks, for which the button is in turn held and let go.
+fn check_advice(day: Day, head_start: Int, spells: [u8]) {
+  var round = Round(day)
+  for _ in 0..head_start { round.step(false) }
+  for index, ticks in spells {
+    for _ in 0..Int(ticks) {
+      round.step(index % 2 == 0)
+      expect_true_advice(round.traffic)
+    }
+  }
+}
+
+test "in a procession, the advice says what the first driver does, and why" (
+  day: Day,
+  head_start: u8,
+  spells: [u8; 6],
+) {
+  set_time_limit(120s)
+  check_advice(day, 7 * Int(head_start), spells)
+}
+
+test "it does so all through the wedding party's passes" {
+  check_advice(:friday, each(1451, 1502), [250, 0, 250])
+}
+
+test "a long stop on the green gets the first driver past, whoever is behind them" {
+  var round = Round(each(Day.all)), stops = 0
+  while round.outcome() is none {
+    for _ in 0..7 { round.step(false) }
+    var traffic = copy round.traffic
+    driver = round.traffic.queue.first() else continue
+    hold(edit traffic, second)
+    nose = traffic.truck.nose
+    green = good_stretches(traffic.lane, driver, nose)
+    if not green.any(((first, last)) => first * meter <= nose <= last * meter) { continue }
+
+    hold(edit traffic, 30 * second)
+    expect traffic.past.any(car => car.number == driver.number)
+    stops += 1
+  }
+
+  expect stops > 10
+}
+
+fn hold(edit traffic: Traffic, ticks: Int) {
+  for _ in 0..ticks {
+    traffic.start_pass(true)
+    traffic.advance(:tuck_in)
+  }
 }
 
 // Presses the button at each of these meters, and holds it for as long as that helps anyone.

@@ -138,7 +138,7 @@ pub fn Traffic.start_pass(edit self, is_holding: Bool) {
 
 // One driver's decision. Anyone will pass a truck that waves them on, but only someone who is out
 // of patience will try one that doesn't.
-fn Traffic.decide(self, car: Car, is_waved_on: Bool) -> Pass? {
+pub fn Traffic.decide(self, car: Car, is_waved_on: Bool) -> Pass? {
   claim if result is some(pass) {
     pass.car == car
       and pass.start == @now

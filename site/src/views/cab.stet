@@ -1,7 +1,7 @@
 // The button, and a line about the driver in the mirror.
 import ../game
 import ../input
-import ../rules/advice { outlook }
+import ../rules/advice { Outlook, outlook }
 import ../rules/traffic { Traffic }
 import ../rules/units { meter }
 
@@ -33,15 +33,18 @@ fn mirror_text(traffic: Traffic, is_holding: Bool) -> Text {
     return "You'll pull out as soon as they're past."
   }
 
-  if outlook(traffic) is some(view) {
-    driver = view.driver.kind.label
-    if view.is_blocked { return "{driver} sees a car coming." }
-
-    // A gap that's too short is never rounded to look long enough, nor the other way around.
-    wants = view.wants.ceil_div(meter)
-    sees = if view.is_clear() { view.sees.ceil_div(meter) } else { view.sees / meter }
-    return "{driver} sees {sees} m and wants {wants} m."
-  }
-
+  if outlook(traffic) is some(view) { return "{view.driver.kind.label} {describe(view)}." }
   if is_holding { "Nobody is waiting, so let go." } else { "Nobody is waiting." }
+}
+
+fn describe(view: Outlook) -> Text {
+  // A gap that's too short is never rounded to look long enough, nor the other way around.
+  wants = view.wants.ceil_div(meter)
+  match view.prospect {
+    :clear => "sees {view.sees.ceil_div(meter)} m and wants {wants} m"
+    :short_view => "sees {view.sees / meter} m and wants {wants} m"
+    :car_coming => "sees a car coming"
+    :waiting_turn => "is waiting their turn"
+    :catching_up => "is catching up"
+  }
 }

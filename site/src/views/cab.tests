@@ -1,5 +1,6 @@
 import ../rules/lane { Lane }
 import ../rules/oncoming { Oncoming }
+import ../rules/round { Round }
 
 fn commuter_waiting(visibility: Int, take oncoming: List<Oncoming> = []) -> Traffic {
   var traffic = Traffic(Lane([:straight(400)], visibility), oncoming, 100_500)
@@ -20,4 +21,28 @@ test "the mirror says when to let go, and why the truck hasn't moved" {
   traffic.start_pass(true)
   expect mirror_text(traffic, true) == "Nobody is waiting, so let go."
   expect mirror_text(traffic, false) == "You'll pull out as soon as they're past."
+}
+
+fn friday_after(driving: Int, holding: Int) -> Traffic {
+  var round = Round(:friday)
+  for tick in 0..driving + holding { round.step(tick >= driving) }
+  round.traffic
+}
+
+test "the mirror doesn't say to let go while the far end of a procession has yet to pull out" {
+  traffic = friday_after(1502, 20)
+  expect traffic.queue.size == 8
+  expect mirror_text(traffic, true) == "Commuter is waiting their turn."
+}
+
+test "a tractor that others are overtaking isn't shown as ready to go" {
+  // The first of them pulls out after 14 ticks, while the truck is still braking.
+  traffic = friday_after(1451, each(14, 30, 150))
+  expect mirror_text(traffic, true) == "Tractor is waiting their turn."
+  expect outlook(traffic)?.is_clear() == false
+}
+
+test "a driver who has only just joined is catching up" {
+  expect mirror_text(friday_after(0, 0), false) == "Nobody is waiting."
+  expect mirror_text(friday_after(0, 1), true) == "Delivery van is catching up."
 }
