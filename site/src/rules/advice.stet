@@ -44,6 +44,17 @@ pub fn outlook(traffic: Traffic) -> Outlook? {
   Outlook { driver, sees, wants, prospect: forecast(traffic, driver, sees, wants) }
 }
 
+// With the truck parked and the button held, the first driver pulls out just when the advice is
+// green. Nothing calls this, since it's only here to be proved.
+pub fn green_means_go(take traffic: Traffic) -> Bool {
+  claim result
+
+  view = outlook(traffic) else return traffic.queue.is_empty()
+  if not traffic.truck.is_parked() { return true }
+  traffic.start_pass(true)
+  view.is_clear() == (traffic.queue.first() != view.driver)
+}
+
 // This is for a driver who has turned down a parked truck, or hasn't been offered one.
 fn forecast(traffic: Traffic, driver: Car, sees: Int, wants: Int) -> Prospect {
   if is_close(traffic, driver) {

@@ -128,6 +128,12 @@ pub fn Traffic.start_pass(edit self, is_holding: Bool) {
 
   claim every pass in @passing[(old @passing).size..] { (old self).may_begin(pass, is_holding) }
 
+  // The first driver has the first say, and goes if they decide to.
+  claim if (old @queue).first() is some(driver) {
+    (@queue.first() == driver)
+      == ((old self).decide(driver, is_holding and @truck.is_parked()) is none)
+  }
+
   for place in 0..@queue.size {
     pass = @decide(@queue[place], is_holding and @truck.is_parked()) else continue
     _ = @queue.remove(place)

@@ -29,6 +29,8 @@ pub view Cab() {
 }
 
 fn mirror_text(traffic: Traffic, is_holding: Bool) -> Text {
+  claim if not traffic.queue.is_empty() { not result.starts_with("Nobody") }
+
   if traffic.is_truck_held() and not is_holding {
     return "You'll pull out as soon as they're past."
   }
