@@ -12,6 +12,10 @@ const close_behind = 30 * meter
 
 const shortest_stop = 2 * stopping_distance
 
+// A driver's view shrinks through each meter of the lane, and opens again at the next. It's
+// shortest when the truck that they stand behind is this far past a whole meter.
+const blindest_offset = (truck_length + standing_gap - 1) % meter
+
 const standing_needs: List<Int> = Kind.all.map(standing_need)
 
 // Whether a driver would go if the truck were parked, or else what's stopping them.
@@ -80,13 +84,28 @@ fn is_good_spot(lane: Lane, driver: Car, truck_nose: Int) -> Bool {
   lane.sight(truck_nose - truck_length - standing_gap) >= wanted_gap(driver)
 }
 
+spec fn is_all_good(lane: Lane, driver: Car, first: Int, last: Int) -> Bool {
+  every nose: Int {
+    if first * meter <= nose <= last * meter { is_good_spot(lane, driver, nose) }
+  }
+}
+
 // The first and last meter of each run of good spots near the truck. A glimpse through a double
 // bend can make a run that's too short to stop in, and those are left out.
 pub fn good_stretches(lane: Lane, driver: Car, truck_nose: Int) -> List<(Int, Int)> {
+  claim every run in result { is_all_good(lane, driver, run.0, run.1) }
+
   var runs = List<(Int, Int)>()
   for spot in truck_nose / meter - 70..truck_nose / meter + 130 {
+    invariant every run in runs { is_all_good(lane, driver, run.0, run.1) }
+
     if not is_good_spot(lane, driver, spot * meter) { continue }
-    if runs.last()?.1 == spot - 1 { runs[runs.size - 1].1 = spot } else { runs.push((spot, spot)) }
+    if runs.last()?.1 == spot - 1
+        and is_good_spot(lane, driver, (spot - 1) * meter + blindest_offset) {
+      runs[runs.size - 1].1 = spot
+    } else {
+      runs.push((spot, spot))
+    }
   }
 
   runs.filter(((first, last)) => (last - first) * meter >= shortest_stop)

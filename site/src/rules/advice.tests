@@ -36,6 +36,15 @@ test "a tractor's stretch of good shoulder ends sooner than a roadster's" {
   expect stretches == [[(30, 132)], [(30, 160)]]
 }
 
+test "in the fog, the shoulder isn't green where the view falls short between two whole meters" {
+  lane = Lane([:straight(400)], 54)
+  driver = Car { number: 0, kind: :commuter, nose: 0, waited: 50 }
+  expect is_good_spot(lane, driver, 100_000) and is_good_spot(lane, driver, 101_000)
+  expect not is_good_spot(lane, driver, 100_400)
+  expect good_stretches(lane, driver, 100 * meter).is_empty()
+  expect good_stretches(lane, Car { ..driver, waited: 60 }, 100 * meter) == [(30, 229)]
+}
+
 test "the advice blames an oncoming car when it's all that is in the way" {
   traffic = parked_at(Lane([:straight(400)], 120), 100 * meter, :commuter, oncoming: [
     Oncoming { start: 200 * meter },
