@@ -1,5 +1,4 @@
 // What one tick may do to the order of the cars. `Round.step` claims these, and none of it runs.
-import ./car { Car }
 import ./procession { is_driven_on, numbers }
 import ./traffic { Traffic, times_listed }
 
@@ -60,26 +59,14 @@ pub spec fn keeps_order_on_road(before: Traffic, after: Traffic) -> Bool {
   }
 }
 
+// The queue is always in the order of joining, and the list of those past only grows at its end.
 pub proof fn order_follows(before: Traffic, after: Traffic) {
   require gets_past_only_by_finishing(before, after)
   claim keeps_order_on_road(before, after)
 
   no_number_is_shared(before)
   no_number_is_shared(after)
-  prove after.past.size >= before.past.size
-  prove every place, car in before.past { numbers(after.past)[place] == car.number }
   prove every place, car in before.past { after.past[place].number == car.number }
-  prove every car in before.past {
-    every moved in after.queue { car.number != moved.number }
-  }
-
-  prove every place in before.past.size..after.past.size {
-    numbers(after.past)[place] == before.passing.first()?.car.number
-  }
-
-  prove every car in before.queue {
-    every moved in after.past { car.number != moved.number }
-  }
 }
 
 proof fn no_number_is_shared(traffic: Traffic) {
@@ -97,7 +84,6 @@ proof fn no_number_is_shared(traffic: Traffic) {
   } by {
     prove times_listed(traffic.past[later].number, traffic.queue, traffic.passing, traffic.past)
       <= 1
-    is_counted(traffic.past, later)
   }
 
   prove every place, car in traffic.queue {
@@ -105,26 +91,6 @@ proof fn no_number_is_shared(traffic: Traffic) {
       and every pass in traffic.passing { pass.car.number != car.number }
   } by {
     prove times_listed(car.number, traffic.queue, traffic.passing, traffic.past) <= 1
-    is_counted(traffic.queue, place)
-    count_range(numbers(traffic.past), other => other == car.number)
-    count_range(traffic.passing, pass => pass.car.number == car.number)
-    prove every at, other in traffic.past { numbers(traffic.past)[at] == other.number }
-  }
-}
-
-// A car's number is counted once, or more if an earlier car has it too.
-proof fn is_counted(cars: [Car], place: Int) {
-  require 0 <= place < cars.size
-
-  spec number = cars[place].number
-  spec times = numbers(cars).count(other => other == number)
-  claim times >= 1
-  claim every earlier in 0..place { cars[earlier].number != number or times >= 2 }
-
-  all = numbers(cars)
-  count_with(all, place, -1 - number, other => other == number)
-  count_range(all.with_item_at(place, -1 - number), other => other == number)
-  prove every earlier in 0..place {
-    all.with_item_at(place, -1 - number)[earlier] == cars[earlier].number
+    prove numbers(traffic.queue)[place] == car.number
   }
 }

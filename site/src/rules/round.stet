@@ -163,12 +163,7 @@ fn Round.admit_arrivals(edit self) {
 
   arrival = @route.arrivals.get(@arrivals_made) else return
   if @traffic.truck.nose < arrival.at * meter { return }
-  for kind in arrival.kinds {
-    invariant only_joins(old @traffic, @traffic)
-
-    @traffic.join(kind)
-  }
-
+  for kind in arrival.kinds { @traffic.join(kind) }
   @arrivals_made += 1
 }
 

@@ -219,19 +219,23 @@ pub fn Traffic.advance(edit self, drive: Drive) {
     every car in @past { pass.lands_behind(car, @now) }
   }
 
+  // The overtakers have only gone forward, and in file, so whoever was behind them still is.
   overtakers = @passing.map(pass => pass.car_at(@now))
   prove every pass in @passing { pass.nose_at(@now - 1) <= pass.nose_at(@now) }
-  prove every place, pass in @passing {
-    overtakers[place].nose == pass.nose_at(@now)
-      and overtakers[place].kind == pass.car.kind
-      and overtakers[place].number == pass.car.number
-  }
-
   prove is_single_file(overtakers)
   prove every car in @queue { stays_behind(overtakers, car.number, car.nose) }
   @queue = follow_truck(@queue, @truck, overtakers)
   prove every car in @queue { stays_behind(overtakers, car.number, car.nose) }
+
   if not @passing.is_empty() and @passing[0].end() == @now {
-    @past.push(@passing.remove(0).car_at(@now))
+    // Each later pass keeps behind this one until its own end, so it will have room to pull in.
+    prove every place in 1..@passing.size {
+      @passing[place].nose_at(@passing[place].end())
+        <= @passing[0].nose_at(@passing[place].end()) - @passing[0].car.kind.length
+    }
+
+    car = @passing.remove(0).car_at(@now)
+    prove every pass in @passing { pass.lands_behind(car, @now) }  // This keeps the proof quick.
+    @past.push(car)
   }
 }
