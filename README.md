@@ -12,39 +12,49 @@ It's written in Stet, whose pages are experimental. It has only been tried in Ch
 
 **Hold** Space, the down arrow, the big button or the picture to tuck onto the shoulder, and let go to rejoin. Escape pauses, R starts again and M mutes.
 
-- The **beam** is the empty road that the first driver can see, and the **pin** is how much they want before they'll pass a parked truck.
+- The **beam** is the empty road that the first driver can see, and the **pin** is how much they want before they'll pass a parked truck. The beam is green when they'd go, and otherwise the **mirror**, by the button, says what's stopping them.
 - The shoulder is **green** where stopping your cab would give that driver enough view, unless something is coming. Stop near its start, since those behind may need more.
 - A **face** shows each driver's patience.
 
 ## What the brief left open
 
 - Calm drivers only pass a truck that's parked with the button held, and want up to 10 m more than they need. That margin shrinks with their patience.
-- Drivers who are out of patience honk every four seconds that they're held up, and will pass a moving truck if they can see far enough. Anyone may overtake several vehicles at once.
+- Drivers who are out of patience honk every four seconds that they're held up, and will pass a moving truck if they can see far enough. Anyone may overtake several vehicles at once, and a driver who is being overtaken waits their turn, however long that takes.
 - Nobody loses patience while the truck is parked, but the clock runs.
 - If you let go while someone is passing the parked truck, it waits for them. A car counts as following until its pass is complete.
-- Finishing in time earns one star, and few honks earn two more. Each day's best is kept in the browser. A day's traffic is the same every time.
+- Finishing in time earns one star, and few honks earn two more. Each day's best is kept in the browser. A saved best with a negative figure, or more time left than the day has, is ignored. A day's traffic is the same every time.
 
 ## The rules, and how they're checked
 
-These are **proved** for any lane, any traffic and any use of the button, as long as no number overflows. Most of the claims are in `site/src/rules/traffic.stet` and `pass.stet`.
+These are **proved** for any use of the button, as long as no number overflows. The claims are in `site/src/rules/`, mostly on `Traffic`, on `Round`, and on `Round.step`, which is all that the page calls to play.
 
-- **A driver starts passing only when the visible gap is long enough for that vehicle.** The gap ends at the limit of the driver's sight, or at the nearest oncoming car. It has to hold the whole pass, driven within that vehicle's acceleration and top speed, and the road that an oncoming car would cover meanwhile. So a passing car never meets an oncoming one. Working out the limit of sight from the hedges and the fog is only tested.
-- **Cars change order only by completing a pass.** A car leaves the queue only by pulling out, and gets past only on the tick that its pass ends. Measured along the lane, no two vehicles on the truck's side overlap, and no passing car runs into another.
-- **Every car that joins is counted exactly once,** as past or as still following.
-- A round earns stars just when it's finished in time, and stops changing once it's over. A noisier round never replaces a quieter one as a day's best.
+| Proved | Where the proof stops |
+|-|-|
+| **A driver starts passing only when the visible gap is long enough for that vehicle.** The gap ends at the limit of their sight, or at the nearest oncoming car. It has to hold the whole pass, and the road that an oncoming car would cover meanwhile. So a passing car never meets an oncoming one. | That drivers do go when there's room is only tested. |
+| Sight ends in the day's fog, at the end of the lane, or where the road's bearing first leaves the space between the hedges, and no sooner. | The trigonometry that lays out the lane and takes those bearings is only tested, against straight lines on all five lanes. |
+| A calm driver passes only a truck that's parked with the button held, and with their margin to spare. The truck then waits for them. | The margin is proved to start at 10 m and to run out with their patience. Its size in between is only tested. |
+| **Cars change order only by completing a pass.** A car leaves the queue only by pulling out, and gets past only on the tick that its pass ends. Vehicles that stay in the truck's lane never overlap or change places. No passing car runs into another, or is passed on the inside by a car that joined after it. | Distances are along the lane. That no two vehicles are drawn touching as they swing out and back is only tested. |
+| **Every car that joins is counted exactly once,** as past or as still following. | The figures on the page are only tested. |
+| A car keeps its kind and never goes backward. In the queue and in a pass, it keeps within its own acceleration and top speed. | Nothing limits braking, or checks how fast a car speeds away once it's past. |
+| A bin is emptied just when the truck's arm reaches it. A round that's finished in time has emptied every bin, and admitted as many cars as its route lists. | That they're the listed kinds of vehicle is only tested. |
+| A driver who is held up honks as their patience runs out, and then every four seconds, and each honk counts once. Behind a parked truck, nobody honks or loses patience. | How much patience each kind has is taken from the table in `car.stet`. |
+| With the truck parked, the advice is green just when holding the button would have the first driver pull out on that tick. The mirror never says that nobody is waiting while a car is in the queue. | While the truck moves, green is a forecast, and someone farther back may still pull out first. The mirror's reasons, its rounding and the colors are only tested. |
+| Wherever the truck stops in a green stretch, a driver standing right behind it has the view that the advice says they want. | That this is what they really want, and that they get past in the end, is only tested, alone and in a procession. |
+| A round earns stars and a score just when it's finished in time, and stops changing once it's over. A day's best is never negative, and is never replaced by a noisier round, or by a slower one that's as noisy. | The number of stars, and saving in the browser, are only tested. |
 
-These are **only tested**:
+These are also **only tested**:
 
-- Drivers do go when there's room, and the green shoulder agrees with what they decide.
-- Patience, honks, bins, the clock and the number of stars are right, and three stars can be won on every day.
-- No two vehicles are drawn touching as they swing out and back.
-- The page's figures, some of its pixels, its controls, saving, and the fit on a phone.
+- Three stars can be won on every day.
+- The page's clock, its controls and some of its pixels.
+- The menu, the controls, the pause card and one report fit five sizes of phone, down to 320 by 568 either way up, with nothing cut off by its card.
+
+No rule rests on a check at run time. Overflow and indexes that aren't proved safe are checked as the game runs.
 
 Nothing checks how the sounds sound. The look of the scenery, speech bubbles, confetti and fog was checked by eye.
 
 ## The code
 
-- `site/src/rules/` is the game, with no vars or views.
+- `site/src/rules/` is the game, with no vars or views. Its `order.stet` never runs, and only spells out what a tick may do to the order of the cars.
 - `site/src/art/` draws the canvas, and `site/src/views/` is the markup over it.
 - `game.stet` holds the state, `input.stet` reads keys and pointers, and `sound.stet` makes the noise.
 
