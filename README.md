@@ -31,7 +31,7 @@ These are **proved** for any use of the button, as long as no number overflows. 
 | Proved | Where the proof stops |
 |-|-|
 | **A driver starts passing only when the visible gap is long enough for that vehicle.** The gap ends at the limit of their sight, or at the nearest oncoming car. It has to hold the whole pass, and the road that an oncoming car would cover meanwhile. So a passing car never meets an oncoming one. | That drivers do go when there's room is only tested. |
-| Sight ends in the day's fog, at the end of the lane, or where the road's bearing first leaves the space between the hedges, and no sooner. | The trigonometry that lays out the lane and takes those bearings is only tested, against straight lines on all five lanes. |
+| Sight, reckoned from the last whole meter, ends in the day's fog, at the end of the lane, or where the road's bearing first leaves the space between the hedges, and no sooner. | The trigonometry that lays out the lane and takes those bearings is only tested, against straight lines on all five lanes. |
 | A calm driver passes only a truck that's parked with the button held, and with their margin to spare. The truck then waits for them. | The margin is proved to start at 10 m and to run out with their patience. Its size in between is only tested. |
 | **Cars change order only by completing a pass.** A car leaves the queue only by pulling out, and gets past only on the tick that its pass ends. Vehicles that stay in the truck's lane never overlap or change places. No passing car runs into another, or is passed on the inside by a car that joined after it. | Distances are along the lane. That no two vehicles are drawn touching as they swing out and back is only tested. |
 | **Every car that joins is counted exactly once,** as past or as still following. | The figures on the page are only tested. |

@@ -136,6 +136,9 @@ pub fn Round.step(edit self, is_holding: Bool) {
   claim starts_only_fair_passes(old @traffic, @traffic, is_holding)
   claim gets_past_only_by_finishing(old @traffic, @traffic)
   claim keeps_order_on_road(old @traffic, @traffic)
+  claim every place, car in old @traffic.past {
+    @traffic.past.get(place) is some(moved) and moved.kind == car.kind and moved.nose >= car.nose
+  }
 
   // Each honk is counted once, and none is ever held against a truck that has pulled over.
   claim if is_going { @honks() == old @honks() + @traffic.queue.count(honks_now) }
