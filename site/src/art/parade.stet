@@ -18,8 +18,8 @@ type Marcher = truck | car(Car, honks: Int)
 // This begins at the back of the queue.
 fn marchers(round: Round) -> List<Marcher> {
   traffic = round.traffic
-  following = traffic.passing.map(pass => pass.car) + traffic.queue
-  var all = (traffic.past + following).map(car => Marcher.car(car, round.honks_by(car.number)))
+  cars = traffic.past + traffic.followers()
+  var all = cars.map(car => Marcher.car(car, round.honks_by(car.number)))
   all.insert(traffic.past.size, :truck)
   all.reversed()
 }

@@ -93,6 +93,14 @@ pub fn Traffic.following(self) -> Int {
   @queue.size + @passing.size
 }
 
+// Those cars, from the front. None has completed a pass, so they're in the order that they joined.
+pub fn Traffic.followers(self) -> List<Car> {
+  claim is_permutation(result, @passing.map(pass => pass.car) + @queue)
+  claim every place in 1..result.size { result[place - 1].number <= result[place].number }
+
+  @passing.map(pass => pass.car) + @queue
+}
+
 pub fn Traffic.join(edit self, kind: Kind) {
   claim @joined == old @joined + 1 and numbers(@queue) == numbers(old @queue) + [old @joined]
   claim identical(self, Traffic { ..old self, joined: @joined, queue: @queue })
