@@ -98,7 +98,7 @@ pub fn Traffic.followers(self) -> List<Car> {
   claim is_permutation(result, @passing.map(pass => pass.car) + @queue)
   claim every place in 1..result.size { result[place - 1].number <= result[place].number }
 
-  @passing.map(pass => pass.car) + @queue
+  (@passing.map(pass => pass.car) + @queue).sorted_by(car => car.number)
 }
 
 pub fn Traffic.join(edit self, kind: Kind) {
