@@ -58,6 +58,16 @@ test "the space bar doesn't press the pause button when that has the focus" {
   expect not tab.is_visible("Tea break")
 }
 
+test "the round stays paused if Escape is held for long enough to repeat" {
+  tab = start_monday()
+  tab.key_down("escape")
+  wait(500ms)
+  tab.key_repeat("escape")
+  tab.key_up("escape")
+  wait(5s)
+  expect tab.is_visible("Tea break") and figure(tab, "time") == "2:00"
+}
+
 test "leaving the tab pauses the round, and lets go of a key whose release is never heard" {
   tab = start_monday()
   tab.key_down("down")
