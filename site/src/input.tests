@@ -1,4 +1,4 @@
-import test_tabs { css, wait }
+import test_tabs { BrowserTab, css, wait }
 import ./helpers { figure, is_held, start_monday }
 
 with test_tabs
@@ -66,6 +66,50 @@ test "the round stays paused if Escape is held for long enough to repeat" {
   tab.key_up("escape")
   wait(5s)
   expect tab.is_visible("Tea break") and figure(tab, "time") == "2:00"
+}
+
+// Lets a key that's down repeat and come up, which mustn't open or close anything.
+fn expect_no_second_press(tab: BrowserTab, key: Str) {
+  headings = tab.texts(css("h1, h2"))
+  for _ in 0..3 {
+    wait(500ms)
+    tab.key_repeat(key)
+    expect tab.texts(css("h1, h2")) == headings
+  }
+
+  tab.key_up(key)
+  expect tab.texts(css("h1, h2")) == headings
+}
+
+test "a key that's down when the pause card opens presses nothing on it" {
+  set_time_limit(120s)
+  key = each("space", "enter", "down", "r")
+  tab = start_monday()
+  tab.key_down(key)
+  tab.click("Pause")
+  expect tab.is_visible("Tea break")
+  expect_no_second_press(tab, key)
+}
+
+test "a key that leaves the pause card presses nothing on the next screen" {
+  set_time_limit(120s)
+  tab = start_monday()
+  tab.press("escape")
+  tab.focus(each("Menu", "Start again", "Carry on"))
+  key = each("enter", "escape")
+  tab.key_down(key)
+  expect not tab.is_visible("Tea break")
+  expect_no_second_press(tab, key)
+}
+
+test "an Escape that's still down when the round ends doesn't dismiss the report" {
+  set_time_limit(240s)
+  tab = start_monday()
+  tab.click("Pause")
+  tab.key_down("escape")
+  wait(80s)
+  expect tab.is_visible("Quite a parade")
+  expect_no_second_press(tab, "escape")
 }
 
 test "leaving the tab pauses the round, and lets go of a key whose release is never heard" {
