@@ -30,6 +30,11 @@ pub fn run_shortcut(event: KeyEvent) {
   }
 }
 
+// A key may have been down since before a card opened, and its repeats mustn't close the card.
+pub fn ignore_repeat(event: KeyEvent) {
+  if event.repeat and event.key is " " | "Escape" { event.prevent_default() }
+}
+
 pub fn hold_key(event: KeyEvent) {
   event.prevent_default()
   game.hold(:key(event.code))

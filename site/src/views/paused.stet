@@ -7,7 +7,10 @@ pub view Paused() {
   <dialog.Dialog
     aria-label="Paused"
     on.close={game.resume()}
-    on.keydown={if event.key != "Escape" { input.run_shortcut(event) }}
+    on.keydown={
+      input.ignore_repeat(event)
+      if event.key != "Escape" { input.run_shortcut(event) }
+    }
   >
     <h2>"Tea break"</h2>
     <p>"The clock has stopped, and so has everyone behind you."</p>

@@ -3,6 +3,7 @@ import browser
 import widgets/dialog
 import ../art/parade { draw_parade }
 import ../game
+import ../input
 import ../rules/round { Round }
 import ./stars { StarRow }
 
@@ -13,6 +14,7 @@ pub view Report() {
     class="report"
     aria-label="{@day.label}'s report"
     on.close={game.show_menu(@day)}
+    on.keydown={input.ignore_repeat(event)}
   >
     <div class="rating"><StarRow stars={game.round.stars()}/></div>
     // The focus starts here, where a space bar that's still held down can't press anything.
