@@ -46,3 +46,9 @@ test "a driver who has only just joined is catching up" {
   expect mirror_text(friday_after(0, 0), false) == "Nobody is waiting."
   expect mirror_text(friday_after(0, 1), true) == "Delivery van is catching up."
 }
+
+test "the mirror isn't green if the view will have gone by the time that the truck has stopped" {
+  (pressed, much_later) = (friday_after(600, 0), friday_after(600, 1200))
+  expect much_later.queue[0].number == pressed.queue[0].number
+  expect outlook(pressed)?.is_clear() == false
+}
