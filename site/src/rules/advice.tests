@@ -60,11 +60,23 @@ fn goes_now(take traffic: Traffic) -> Bool {
   traffic.passing.any(pass => pass.car == driver)
 }
 
+// Whether they would in the end, once anything that's coming or overtaking them has gone by.
+fn goes_if_held(take traffic: Traffic) -> Bool {
+  number = traffic.queue[0].number
+  for _ in 0..60 * second {
+    hold(edit traffic, 1)
+    if traffic.passing.any(pass => pass.car.number == number) { return true }
+  }
+
+  false
+}
+
 fn expect_true_advice(traffic: Traffic) {
   expect (outlook(traffic) is none) == traffic.queue.is_empty()
   view = outlook(traffic) else return
   driver = view.driver
   if traffic.truck.is_parked() { expect view.is_clear() == goes_now(traffic) }
+  if view.is_clear() { expect goes_if_held(traffic) }
 
   expect match view.prospect {
     :clear => traffic.passing.all(pass => pass.car_at(traffic.now).tail() >= driver.nose)
@@ -101,6 +113,17 @@ test "in a procession, the advice says what the first driver does, and why" (
 
 test "it does so all through the wedding party's passes" {
   check_advice(:friday, each(1451, 1502), [250, 0, 250])
+}
+
+test "it does so all through a round with no stops" {
+  var round = Round(each(Day.all)), green_ticks = 0
+  while round.outcome() is none {
+    round.step(false)
+    expect_true_advice(round.traffic)
+    if outlook(round.traffic)?.is_clear() == true { green_ticks += 1 }
+  }
+
+  expect green_ticks > 5 * second
 }
 
 test "a long stop on the green gets the first driver past, whoever is behind them" {
