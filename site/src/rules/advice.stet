@@ -4,7 +4,7 @@ import ./lane { Lane }
 import ./oncoming { visible_gap }
 import ./pass { standing_need }
 import ./traffic { Traffic }
-import ./truck { stopping_distance, truck_length }
+import ./truck { full_tuck, stopping_distance, truck_length }
 import ./units { meter }
 
 // A driver who is farther behind the truck than this has no beam, and isn't worth stopping for.
@@ -19,7 +19,7 @@ const blindest_offset = (truck_length + standing_gap - 1) % meter
 const standing_needs: List<Int> = Kind.all.map(standing_need)
 
 // Whether a driver would go if the truck were parked, or else what's stopping them.
-pub type Prospect = clear | short_view | car_coming | waiting_turn | catching_up
+pub type Prospect = clear | short_view | car_coming | gap_closing | waiting_turn | catching_up
 
 pub type Outlook {
   pub readonly driver: Car,
@@ -35,6 +35,11 @@ pub fn Outlook.is_clear(self) -> Bool { @prospect == :clear }
 
 pub fn outlook(traffic: Traffic) -> Outlook? {
   claim result?.driver == traffic.queue.first()
+
+  // Green never sends the truck to stop where the driver won't be able to see.
+  claim if result is some(view) and view.is_clear() and not traffic.truck.is_parked() {
+    is_good_spot(traffic.lane, view.driver, traffic.truck.resting_nose())
+  }
 
   driver = try traffic.queue.first()
   sees = max(0, visible_gap(traffic.lane, traffic.oncoming, driver, traffic.now))
@@ -67,10 +72,19 @@ fn forecast(traffic: Traffic, driver: Car, sees: Int, wants: Int) -> Prospect {
     }
 
     is_overtaken = traffic.passing.any(pass => pass.car_at(traffic.now).tail() < driver.nose)
-    if not traffic.truck.is_parked() and not is_overtaken { return :clear }
+    if not traffic.truck.is_parked() and not is_overtaken {
+      return if gap_once_parked(traffic, driver) >= wants { :clear } else { :gap_closing }
+    }
   }
 
   if traffic.passing.is_empty() { :catching_up } else { :waiting_turn }
+}
+
+// What the driver will see from right behind the truck, by the time that it could be parked.
+fn gap_once_parked(traffic: Traffic, driver: Car) -> Int {
+  truck = traffic.truck
+  standing = Car { ..driver, nose: truck.resting_nose() - truck_length - standing_gap }
+  visible_gap(traffic.lane, traffic.oncoming, standing, traffic.now + full_tuck - truck.tuck)
 }
 
 pub fn is_close(traffic: Traffic, driver: Car) -> Bool {

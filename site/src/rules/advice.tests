@@ -71,6 +71,12 @@ fn goes_if_held(take traffic: Traffic) -> Bool {
   false
 }
 
+fn gap_after_parking(take traffic: Traffic) -> Int {
+  while not traffic.truck.is_parked() { traffic.advance(:tuck_in) }
+  driver = Car { ..traffic.queue[0], nose: traffic.truck.tail() - standing_gap }
+  visible_gap(traffic.lane, traffic.oncoming, driver, traffic.now)
+}
+
 fn expect_true_advice(traffic: Traffic) {
   expect (outlook(traffic) is none) == traffic.queue.is_empty()
   view = outlook(traffic) else return
@@ -84,6 +90,7 @@ fn expect_true_advice(traffic: Traffic) {
     :car_coming => traffic.oncoming.any(other => {
       driver.tail() - 4400 <= other.nose_at(traffic.now) < driver.nose + view.wants
     })
+    :gap_closing => gap_after_parking(traffic) < view.wants <= view.sees
     :waiting_turn => not traffic.passing.is_empty()
     :catching_up => driver.speed > 0 and driver.nose < traffic.truck.tail() - standing_gap
   }
@@ -189,4 +196,12 @@ test "stopping in a bend costs time and gets nobody past" {
   for _ in 0..10 * second { round.step(true) }
   expect round.seconds_left() == before - 10
   expect round.traffic.joined == 2 and round.traffic.following() == 2
+}
+
+test "the advice isn't green if an oncoming car will close the gap while the truck brakes" {
+  var round = Round(:wednesday)
+  for _ in 0..1300 { round.step(false) }
+  expect outlook(round.traffic)?.prospect == :gap_closing
+  for _ in 0..second { round.step(true) }
+  expect outlook(round.traffic)?.prospect == :car_coming
 }

@@ -29,11 +29,22 @@ pub fn Truck.tail(self) -> Int { @nose - truck_length }
 
 pub fn Truck.is_parked(self) -> Bool { @speed == 0 and @tuck == full_tuck }
 
+// Where its nose will come to rest if the button is held from now on.
+pub fn Truck.resting_nose(self) -> Int {
+  claim if @speed == 0 { result == @nose }
+
+  ticks = @speed / braking
+  @nose + ticks * @speed - braking * ticks * (ticks + 1) / 2
+}
+
 // The truck one tick later.
 pub fn Truck.after(self, drive: Drive) -> Truck {
   claim @nose <= result.nose <= @nose + cruising_speed
   claim if @is_parked() and drive == :tuck_in { result.nose == @nose and result.is_parked() }
   claim if result.is_parked() { result.nose == @nose and result.tuck == full_tuck }
+  claim if drive == :tuck_in and 0 <= @speed <= cruising_speed {
+    result.resting_nose() == @resting_nose()
+  }
 
   wanted = match drive {
     :cruise => cruising_speed

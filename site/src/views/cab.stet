@@ -46,6 +46,7 @@ fn describe(view: Outlook) -> Text {
     :clear => "sees {view.sees.ceil_div(meter)} m and wants {wants} m"
     :short_view => "sees {view.sees / meter} m and wants {wants} m"
     :car_coming => "sees a car coming"
+    :gap_closing => "is about to lose the gap"
     :waiting_turn => "is waiting their turn"
     :catching_up => "is catching up"
   }

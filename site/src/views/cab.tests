@@ -51,4 +51,5 @@ test "the mirror isn't green if the view will have gone by the time that the tru
   (pressed, much_later) = (friday_after(600, 0), friday_after(600, 1200))
   expect much_later.queue[0].number == pressed.queue[0].number
   expect outlook(pressed)?.is_clear() == false
+  expect mirror_text(pressed, false) == "Delivery van is about to lose the gap."
 }
