@@ -78,3 +78,16 @@ test "a round with stops empties each bin once, and is joined by just the day's 
   expect cars.sorted_by(car => car.number).map(car => car.kind)
     == day.route().arrivals.flat_map(arrival => arrival.kinds)
 }
+
+test "a driver who follows another out doesn't stop dead to let them draw clear" {
+  var round = Round(:wednesday)
+  for _ in 0..1398 { round.step(false) }
+  for _ in 0..30 * second {
+    round.step(true)
+    for pass in round.traffic.passing {
+      expect pass.car.speed - pass.car_at(pass.start + 1).speed <= 100
+    }
+  }
+
+  expect round.traffic.past.size >= 2
+}
