@@ -20,6 +20,7 @@ pub data Motion { nose: Int, speed: Int }
 spec fn is_drivable(kind: Kind, from: Motion, to: Motion) -> Bool {
   0 <= to.speed <= kind.top_speed
     and to.speed <= max(0, from.speed + kind.acceleration)
+    and to.speed >= from.speed - 2 * meters_per_second
     and to.nose == from.nose + to.speed
 }
 
@@ -33,7 +34,7 @@ pub type Pass {
   pub readonly truck_limit: Int,
 }
   claim @path.size >= 2 and @path[0] == Motion { nose: @car.nose, speed: @car.speed }
-  // The plan asks no more of the vehicle than its own engine can give.
+  // The plan asks no more of the vehicle than its own engine and brakes can give.
   claim every i in 1..@path.size { is_drivable(@car.kind, @path[i - 1], @path[i]) }
   claim every motion in @path { motion.nose <= @path[@path.size - 1].nose }
   // It ends with the whole car clear of the truck.
