@@ -14,6 +14,9 @@ pub const getaway_speed = 8 * meters_per_second
 // A pass ends with at least this much road both behind the car and in front of it.
 pub const clearance = 4 * meter
 
+// A driver won't start a pass that would have them lose more speed than this in one tick.
+const hardest_braking = 2 * meters_per_second
+
 pub data Motion { nose: Int, speed: Int }
 
 // Whether this kind of vehicle can get from one motion to the next in a tick.
@@ -99,8 +102,8 @@ pub data Opening {
   busy_until: Int = 0,
 }
 
-// Plans the quickest pass, or gives none if that needs more than the opening's gap. Given a tick
-// and the car's nose, `speed_limit` says how fast the traffic in front lets it go.
+// Plans the quickest pass, or gives none if that needs more than the opening's gap, or a sudden
+// stop. Given a tick and the car's nose, `speed_limit` says how fast the cars in front let it go.
 pub fn plan_pass(car: Car, opening: Opening, speed_limit: fn(Int, Int) -> Int) -> Pass? {
   claim if result is some(pass) {
     pass.car == car and pass.start == opening.now and pass.needed_gap() <= opening.gap
@@ -115,8 +118,14 @@ pub fn plan_pass(car: Car, opening: Opening, speed_limit: fn(Int, Int) -> Int) -
   var path: List<Motion> = [motion]
   var truck_limit = opening.truck.nose
   loop {
+    invariant path.size >= 1 and path[path.size - 1] == motion
+    invariant path[0] == Motion { nose: car.nose, speed: car.speed }
+    invariant every i in 1..path.size { is_drivable(car.kind, path[i - 1], path[i]) }
+    invariant every earlier in path { earlier.nose <= motion.nose }
+
     tick = opening.now + path.size - 1
     speed = speed_limit(tick, motion.nose).clamp(0, car.kind.speed_up(motion.speed))
+    if speed < motion.speed - hardest_braking { return none }
     motion = Motion { nose: motion.nose + speed, speed }
     path.push(motion)
     truck_limit += max(0, opening.truck.speed)

@@ -1,3 +1,5 @@
+import ./car { following_speed }
+
 fn open_road_pass(kind: Kind, speed: Int, gap: Int) -> Pass? {
   opening = Opening { now: 100, truck: Motion { nose: 9500, speed }, gap }
   plan_pass(Car { number: 0, kind, nose: 0, speed }, opening, (_, _) => kind.top_speed)
@@ -33,7 +35,13 @@ test "a pass that would catch up with the one ahead doesn't follow it" {
   }
 
   flat_out = plan_pass(roadster, opening, (_, _) => 950)
-  careful = plan_pass(roadster, opening, (tick, nose) => tractor.car_at(tick).tail() - nose)
+  careful = plan_pass(roadster, opening, (tick, nose) => {
+    following_speed(tractor.car_at(tick).tail() - nose, tractor.car_at(tick).speed)
+  })
+
   expect flat_out?.follows(tractor) == false
   expect careful?.follows(tractor) == true
+
+  // Nobody plans to brake only when they've reached the trailer.
+  expect plan_pass(roadster, opening, (tick, nose) => tractor.car_at(tick).tail() - nose) is none
 }
