@@ -121,6 +121,14 @@ test "the controls fit a phone, either way up" {
   expect_card_fits(tab, "dialog", screen)
 }
 
+test "the scoreboard doesn't cover Wednesday's name on a phone that's on its side" {
+  tab = open_menu()
+  tab.click("Wednesday")
+  tab.click("Start Wednesday's round")
+  tab.resize(667, 375)
+  expect not tab.bounding_box(css("hgroup")).overlaps(tab.bounding_box(css(".board")))
+}
+
 test "the menu fits a phone on every day, with a best to show" {
   set_time_limit(240s)
   tab = open_menu()
