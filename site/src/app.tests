@@ -129,6 +129,29 @@ test "the scoreboard doesn't cover Wednesday's name on a phone that's on its sid
   expect not tab.bounding_box(css("hgroup")).overlaps(tab.bounding_box(css(".board")))
 }
 
+test "no panel covers another or leaves the screen, on any day and at any width" {
+  set_time_limit(240s)
+  day = each(Day.all)
+  tab = open_menu()
+  tab.click(day.label)
+  tab.click("Start {day.label}'s round")
+
+  // The figures are at their widest once the last bin has been emptied.
+  bins = day.route().bins.size
+  while figure(tab, "bins") != "{bins}/{bins}" { wait(1s) }
+  for width in 321..1000 by 40 {
+    for height in [320, 500] {
+      tab.resize(width, height)
+      expect not tab.overflows_horizontally(css(".board"))
+      boxes = tab.bounding_boxes(css(".panel, #hold"))
+      for index, box in boxes {
+        expect is_inside(box, screen_box(width, height))
+        expect not boxes[..index].any(other => other.overlaps(box))
+      }
+    }
+  }
+}
+
 test "the menu fits a phone on every day, with a best to show" {
   set_time_limit(240s)
   tab = open_menu()
