@@ -25,6 +25,9 @@ kbd { border-color: currentColor; color: inherit; font-size: 0.8rem }
 }
 
 @media (max-height: 480px) {
-  footer { display: flex; justify-content: space-between; align-items: end }
   #hold { width: 16rem; height: 46px; font-size: 1rem }
+}
+
+@media (max-height: 480px) and (min-width: 480px) {
+  footer { display: flex; justify-content: space-between; align-items: end }
 }

@@ -2,7 +2,7 @@ header {
   position: absolute;
   inset: var(--edge) var(--edge) auto;
   display: grid;
-  grid-template-columns: 1fr minmax(0, 27rem) 1fr;
+  grid-template-columns: minmax(max-content, 1fr) minmax(0, 27rem) minmax(max-content, 1fr);
   gap: 8px;
   align-items: start;
   pointer-events: none;
@@ -33,4 +33,10 @@ dd { margin: 0; font-size: 1.6rem; font-weight: 800; line-height: 1.1; font-vari
   header { grid-template-columns: 1fr auto }
   hgroup { display: none }
   .tools { flex-direction: column }
+}
+
+@media (max-width: 350px) {
+  .board { padding-inline: 8px }
+  dl { gap: 0 5px }
+  dd { font-size: 1.05rem }
 }
