@@ -39,10 +39,7 @@ pub fn draw_voices(pen: Pen, round: Round, figures: [Figure], camera: Camera, la
       figures.first_where(other => other.car.number == car.number) else panic("no car is lost")
     (honk, thanks) = voice(car.kind)
     if event.what is :honked(_) {
-      // A honk from the far end of the queue shows at the edge of the screen, clear of the button.
-      spot = camera.to_screen(figure.pose.moved(right: -4.0 - 22.0 / camera.scale).at)
-      lowest = camera.height - if camera.is_turned() { 150.0 } else { 30.0 }
-      at = Point { x: max(55.0, spot.x), y: min(spot.y, lowest) }
+      at = shout_spot(camera, figure.pose)
       tilt = 0.12 * F64(event.tick % 3 - 1)
       pop_up(
         pen,
@@ -62,6 +59,13 @@ pub fn draw_voices(pen: Pen, round: Round, figures: [Figure], camera: Camera, la
       )
     }
   }
+}
+
+// A honk from the far end of the queue shows at the edge of the screen, clear of the button.
+pub fn shout_spot(camera: Camera, car: Pose) -> Point {
+  spot = camera.to_screen(car.moved(right: -4.0 - 22.0 / camera.scale).at)
+  lowest = camera.height - if camera.is_turned() { 150.0 } else { 30.0 }
+  Point { x: max(55.0, spot.x), y: min(spot.y, lowest) }
 }
 
 // Grows as `progress` leaves 0, and shrinks away as it nears 1.
