@@ -1,5 +1,6 @@
 import test_tabs { BoundingBox, BrowserTab, TestColor, css, wait }
 import ./art/camera { follow }
+import ./art/effects { shout_spot }
 import ./helpers { figure, open_menu, start_monday }
 import ./rules/round { Round }
 import ./rules/week { Day }
@@ -147,6 +148,26 @@ test "no panel covers another or leaves the screen, on any day and at any width"
       for index, box in boxes {
         expect is_inside(box, screen_box(width, height))
         expect not boxes[..index].any(other => other.overlaps(box))
+      }
+    }
+  }
+}
+
+test "wherever a car is, its honk shows on the screen and no panel covers it" {
+  set_time_limit(240s)
+  tab = start_monday()
+  wait(5s)
+  lane = Round(:friday).traffic.lane
+  for (width, height) in phones[..] + [(361, 360), (768, 1024), (1280, 800), (1920, 950)] {
+    tab.resize(width, height)
+    panels = tab.bounding_boxes(css(".panel, #hold"))
+    for truck in 70..700 by 15 {
+      camera = follow(lane, F64(truck), F64(width), F64(height))
+      for behind in 10..200 by 10 {
+        at = shout_spot(camera, lane.pose(F64(truck - behind)))
+        word = BoundingBox { x: at.x - 25.0, y: at.y - 8.0, width: 50.0, height: 16.0 }
+        expect is_inside(word, screen_box(width, height))
+        expect not panels.any(panel => panel.overlaps(word))
       }
     }
   }
