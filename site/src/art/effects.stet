@@ -61,11 +61,12 @@ pub fn draw_voices(pen: Pen, round: Round, figures: [Figure], camera: Camera, la
   }
 }
 
-// A honk from the far end of the queue shows at the edge of the screen, clear of the button.
+// A honk from the far end of the queue shows at the edge of the screen, clear of the panels.
 pub fn shout_spot(camera: Camera, car: Pose) -> Point {
   spot = camera.to_screen(car.moved(right: -4.0 - 22.0 / camera.scale).at)
-  lowest = camera.height - if camera.is_turned() { 150.0 } else { 30.0 }
-  Point { x: max(55.0, spot.x), y: min(spot.y, lowest) }
+  is_mirror_beside_button = camera.height <= 480.0 <= camera.width
+  lowest = camera.height - if is_mirror_beside_button { 85.0 } else { 150.0 }
+  Point { x: max(55.0, min(spot.x, camera.width - 55.0)), y: max(120.0, min(spot.y, lowest)) }
 }
 
 // Grows as `progress` leaves 0, and shrinks away as it nears 1.
