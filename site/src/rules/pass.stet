@@ -109,9 +109,8 @@ pub fn plan_pass(car: Car, opening: Opening, speed_limit: fn(Int, Int) -> Int) -
     pass.car == car and pass.start == opening.now and pass.needed_gap() <= opening.gap
   }
 
-  claim if result is some(pass) { pass.truck_limit >= opening.truck.nose }
-  claim if result is some(pass) and opening.truck.speed == 0 {
-    pass.truck_limit == opening.truck.nose
+  claim if result is some(pass) {
+    pass.truck_limit == opening.truck.nose + (pass.end() - pass.start) * max(0, opening.truck.speed)
   }
 
   var motion = Motion { nose: car.nose, speed: car.speed }
@@ -122,6 +121,7 @@ pub fn plan_pass(car: Car, opening: Opening, speed_limit: fn(Int, Int) -> Int) -
     invariant path[0] == Motion { nose: car.nose, speed: car.speed }
     invariant every i in 1..path.size { is_drivable(car.kind, path[i - 1], path[i]) }
     invariant every earlier in path { earlier.nose <= motion.nose }
+    invariant truck_limit == opening.truck.nose + (path.size - 1) * max(0, opening.truck.speed)
 
     tick = opening.now + path.size - 1
     speed = speed_limit(tick, motion.nose).clamp(0, car.kind.speed_up(motion.speed))

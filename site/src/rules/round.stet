@@ -131,6 +131,15 @@ pub fn Round.step(edit self, is_holding: Bool) {
   claim if is_going { @traffic.now == old @traffic.now + 1 }
   claim identical(@traffic.lane, old @traffic.lane) and @traffic.oncoming == old @traffic.oncoming
 
+  // The truck obeys the button, except that it stays parked for someone who is passing it.
+  spec truck = old @traffic.truck
+  claim if is_going and is_holding { @traffic.truck == truck.after(:tuck_in) }
+  claim if is_going and not is_holding {
+    @traffic.truck == truck.after(:cruise)
+      or @traffic.truck == truck.after(:collect)
+      or (old @traffic.is_truck_held() and truck.is_parked() and @traffic.truck.is_parked())
+  }
+
   // Cars change order only by completing a pass.
   claim if is_going { leaves_queue_only_to_pass(old @traffic, @traffic) }
   claim starts_only_fair_passes(old @traffic, @traffic, is_holding)

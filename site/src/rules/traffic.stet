@@ -42,6 +42,8 @@ pub type Traffic {
   claim every pass in @passing {
     pass.start <= @now < pass.end() and @truck.nose <= pass.truck_limit
   }
+  // Unless it's parked, the truck could drive flat out without spoiling a pass.
+  claim every pass in @passing { allows_for_truck(pass, @truck, @now) }
 
   // The lists give the real order on the road, where no vehicle overlaps another.
   claim is_single_file(@queue) and every car in @queue { car.nose <= @truck.tail() }
@@ -67,6 +69,11 @@ pub spec fn times_listed(number: Int, queue: [Car], passing: [Pass], past: [Car]
   numbers(queue).count(other => other == number)
     + passing.count(pass => pass.car.number == number)
     + numbers(past).count(other => other == number)
+}
+
+spec fn allows_for_truck(pass: Pass, truck: Truck, now: Int) -> Bool {
+  (truck.is_parked() and pass.truck_limit == truck.nose)
+    or pass.truck_limit >= truck.nose + (pass.end() - now) * cruising_speed
 }
 
 // The harm that the rule about gaps is there to prevent. From the start of a pass to its end, each
@@ -153,10 +160,13 @@ pub fn Traffic.start_pass(edit self, is_holding: Bool) {
 // One driver's decision. Anyone will pass a truck that waves them on, but only someone who is out
 // of patience will try one that doesn't.
 pub fn Traffic.decide(self, car: Car, is_waved_on: Bool) -> Pass? {
+  proved require not is_waved_on or @truck.is_parked()
+
   claim if result is some(pass) {
     pass.car == car
       and pass.start == @now
       and @truck.nose <= pass.truck_limit
+      and allows_for_truck(pass, @truck, @now)
       and pass.needed_gap() <= visible_gap(@lane, @oncoming, car, @now)
       and @has_room_for(pass)
   }
@@ -201,7 +211,8 @@ pub fn Traffic.advance(edit self, drive: Drive) {
   claim @now == old @now + 1 and @joined == old @joined
   claim are_driven_on(old @queue, @queue)
   claim old @truck.nose <= @truck.nose <= old @truck.nose + cruising_speed
-  claim if old @is_truck_held() and old @truck.is_parked() { @truck.is_parked() }
+  claim if drive == :tuck_in or not old @is_truck_held() { @truck == (old @truck).after(drive) }
+  claim if old @is_truck_held() { old @truck.is_parked() and @truck.is_parked() }
   claim if @truck.is_parked() {
     every place, car in @queue {
       not car.is_held_up and car.waited == (old @queue)[place].waited

@@ -42,6 +42,14 @@ pub fn Truck.after(self, drive: Drive) -> Truck {
   claim @nose <= result.nose <= @nose + cruising_speed
   claim if @is_parked() and drive == :tuck_in { result.nose == @nose and result.is_parked() }
   claim if result.is_parked() { result.nose == @nose and result.tuck == full_tuck }
+
+  // Tucking in slows the truck and takes it toward the shoulder. Anything else drives it back.
+  claim if drive == :tuck_in {
+    result.tuck == min(@tuck + 1, full_tuck) and (result.speed == 0 or result.speed < @speed)
+  } else {
+    result.tuck == max(@tuck - 1, 0) and (@speed < 0 or result.nose > @nose)
+  }
+
   claim if drive == :tuck_in and 0 <= @speed <= cruising_speed {
     result.resting_nose() == @resting_nose()
   }
