@@ -1,5 +1,5 @@
 // What one tick may do to the order of the cars. `Round.step` claims these, and none of it runs.
-import ./procession { is_driven_on, numbers }
+import ./procession { is_driven_on, numbers, spends_patience }
 import ./traffic { Traffic, times_listed }
 
 // Newcomers have been added at the back of the queue, and nothing else has changed.
@@ -14,11 +14,13 @@ pub spec fn only_joins(before: Traffic, after: Traffic) -> Bool {
     and after.now == before.now
 }
 
-// Each car in the queue has either driven on in it, or has just pulled out from where it was.
+// Each car in the queue has either driven on in it, at the usual cost in patience, or has just
+// pulled out from where it was.
 pub spec fn leaves_queue_only_to_pass(before: Traffic, after: Traffic) -> Bool {
   every car in before.queue {
-    (any moved in after.queue { is_driven_on(car, moved) })
-      or any pass in after.passing { pass.car == car and pass.start == before.now }
+    (any moved in after.queue {
+      is_driven_on(car, moved) and spends_patience(car, moved, after.truck)
+    }) or any pass in after.passing { pass.car == car and pass.start == before.now }
   }
 }
 

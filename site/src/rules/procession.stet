@@ -31,6 +31,12 @@ pub spec fn are_driven_on(from: [Car], to: [Car]) -> Bool {
   to.size == from.size and every place in 0..from.size { is_driven_on(from[place], to[place]) }
 }
 
+// Patience runs down by a tick for each tick spent crawling, and never behind a parked truck.
+pub spec fn spends_patience(from: Car, to: Car, truck: Truck) -> Bool {
+  to.is_held_up == (to.speed <= crawling_speed and not truck.is_parked())
+    and to.waited == from.waited + if to.is_held_up { 1 } else { 0 }
+}
+
 // A car with its nose here is wholly behind each overtaker that joined before it.
 pub spec fn stays_behind(overtakers: [Car], number: Int, nose: Int) -> Bool {
   every other in overtakers {
@@ -50,11 +56,7 @@ pub fn follow_truck(queue: [Car], truck: Truck, overtakers: [Car]) -> List<Car> 
     }
   }
 
-  // Patience runs down by a tick for each tick spent crawling, and never behind a parked truck.
-  claim every place, car in result {
-    car.is_held_up == (car.speed <= crawling_speed and not truck.is_parked())
-      and car.waited == queue[place].waited + if car.is_held_up { 1 } else { 0 }
-  }
+  claim every place, car in result { spends_patience(queue[place], car, truck) }
 
   var moved = List<Car>()
   for car in queue {

@@ -4,7 +4,7 @@ import ./lane { Lane }
 import ./oncoming { Oncoming, oncoming_length, visible_gap }
 import ./pass { Motion, Opening, Pass, clearance, getaway_speed, plan_pass }
 import ./procession {
-  are_driven_on, drive_away, follow_truck, is_single_file, numbers, stays_behind,
+  are_driven_on, drive_away, follow_truck, is_single_file, numbers, spends_patience, stays_behind,
 }
 import ./truck { Drive, Truck, cruising_speed }
 import ./units { meter }
@@ -112,6 +112,7 @@ pub fn Traffic.join(edit self, kind: Kind) {
   claim @joined == old @joined + 1 and numbers(@queue) == numbers(old @queue) + [old @joined]
   claim identical(self, Traffic { ..old self, joined: @joined, queue: @queue })
   claim @queue[..@queue.size - 1] == old @queue and @queue.last()?.kind == kind
+  claim @queue.last()?.waited == 0
 
   var nose = @truck.tail() - joining_distance
   if @queue.last() is some(last) { nose = min(nose, last.tail() - joining_gap) }
@@ -142,6 +143,7 @@ pub fn Traffic.start_pass(edit self, is_holding: Bool) {
   }
 
   claim every pass in @passing[(old @passing).size..] { (old self).may_begin(pass, is_holding) }
+  claim if @is_truck_held() { is_holding or old @is_truck_held() }
 
   // The first driver has the first say, and goes if they decide to.
   claim if (old @queue).first() is some(driver) {
@@ -173,7 +175,8 @@ pub fn Traffic.decide(self, car: Car, is_waved_on: Bool) -> Pass? {
 
   claim if result is some(pass) {
     pass.needed_gap() + car.margin() <= visible_gap(@lane, @oncoming, car, @now)
-      and if is_waved_on { pass.truck_limit == @truck.nose } else { car.is_fed_up() }
+      and (pass.truck_limit == @truck.nose) == is_waved_on
+      and (is_waved_on or car.is_fed_up())
   }
 
   if not is_waved_on and not car.is_fed_up() { return none }
@@ -213,6 +216,7 @@ pub fn Traffic.advance(edit self, drive: Drive) {
   claim old @truck.nose <= @truck.nose <= old @truck.nose + cruising_speed
   claim if drive == :tuck_in or not old @is_truck_held() { @truck == (old @truck).after(drive) }
   claim if old @is_truck_held() { old @truck.is_parked() and @truck.is_parked() }
+  claim every place, car in @queue { spends_patience((old @queue)[place], car, @truck) }
   claim if @truck.is_parked() {
     every place, car in @queue {
       not car.is_held_up and car.waited == (old @queue)[place].waited
