@@ -8,21 +8,28 @@ It's written in Stet, whose pages are experimental. It has only been tried in Ch
     stet test           # runs the tests, some of them in Chromium
     stet prove          # proves the claims
 
+## Questions for the owner
+
+- **Should the first driver have priority?** They don't, so Friday's tractor can wait 16 seconds behind a parked truck while others overtake it. Priority would hold up the faster cars instead.
+- **Should Thursday's tractor be able to pass?** It needs 68 m and the fog allows 54, so it always ends the round following. Thinner fog, or another vehicle, would change that.
+- **Should drivers lose patience behind a parked truck?** They don't, so their margin never shrinks there. In the fog, a calm commuter won't pass however long you wait, though they would after a few seconds of crawling.
+- **Should cars join out of sight?** They appear 48 m behind the truck, which is just on the screen of a phone, a tablet or a very wide window. Joining farther back would change every day's timing.
+
 ## How to play
 
-**Hold** Space, the down arrow, the big button or the picture to tuck onto the shoulder, and let go to rejoin. Escape pauses, R starts again and M mutes.
+**Hold** Space, the down arrow, the big button or the picture to tuck onto the shoulder, and let go to rejoin. During a round, Escape pauses, R starts again and M mutes. Pausing or starting again lets go of the button.
 
-- The **beam** is the empty road that the first driver can see, and the **pin** is how much they want before they'll pass a parked truck. The beam is green when they'd go, and otherwise the **mirror**, by the button, says what's stopping them.
-- The shoulder is **green** where stopping your cab would give that driver enough view, unless something is coming. Stop near its start, since those behind may need more.
+- The **beam** is the empty road that the first driver can see, and the **pin** is how much they want before they'll pass a parked truck. The beam is green when stopping now would let them go, and otherwise the **mirror**, by the button, says what's stopping them.
+- The shoulder is **green** where stopping your cab would give that driver enough view, unless something is coming. Stop near its start, since those behind may need more. The last few meters before the depot are never painted.
 - A **face** shows each driver's patience.
 
 ## What the brief left open
 
 - Calm drivers only pass a truck that's parked with the button held, and want up to 10 m more than they need. That margin shrinks with their patience.
-- Drivers who are out of patience honk every four seconds that they're held up, and will pass a moving truck if they can see far enough. Anyone may overtake several vehicles at once, and a driver who is being overtaken waits their turn, however long that takes.
+- Drivers who are out of patience honk every four seconds that they're held up, and will pass a moving truck if they can see far enough. Anyone may overtake several vehicles at once, and a driver who is being overtaken waits their turn, however long that takes. Nobody pulls out if they'd then have to stop suddenly.
 - Nobody loses patience while the truck is parked, but the clock runs.
 - If you let go while someone is passing the parked truck, it waits for them. A car counts as following until its pass is complete.
-- Finishing in time earns one star, and few honks earn two more. Each day's best is kept in the browser. A saved best with a negative figure, or more time left than the day has, is ignored. A day's traffic is the same every time.
+- Finishing in time earns one star, and few honks earn two more. Each day's best is kept in the browser. A saved best with a negative figure, or more time left than the day has, is ignored. If what's saved can't be read at all, the whole week starts afresh, and the old text is kept under `logbook.unread`. A day's traffic is the same every time.
 
 ## The rules, and how they're checked
 
@@ -30,25 +37,27 @@ These are **proved** for any use of the button, as long as no number overflows. 
 
 | Proved | Where the proof stops |
 |-|-|
-| **A driver starts passing only when the visible gap is long enough for that vehicle.** The gap ends at the limit of their sight, or at the nearest oncoming car. It has to hold the whole pass, and the road that an oncoming car would cover meanwhile. So a passing car never meets an oncoming one. | That drivers do go when there's room is only tested. |
+| **A driver starts passing only when the visible gap is long enough for that vehicle.** The gap ends at the limit of their sight, or at the nearest oncoming car. It has to hold the whole pass, and the road that an oncoming car would cover meanwhile. So a passing car never meets an oncoming one. Unless the truck is parked, the pass allows for it driving flat out. | That drivers do go when there's room is only tested. |
+| Holding the button slows the truck and takes it toward the shoulder. Letting go drives it back, except that a parked truck waits for someone who is passing it. | How quickly it does so, and turning keys and fingers into the button, are only tested. |
 | Sight, reckoned from the last whole meter, ends in the day's fog, at the end of the lane, or where the road's bearing first leaves the space between the hedges, and no sooner. | The trigonometry that lays out the lane and takes those bearings is only tested, against straight lines on all five lanes. |
 | A calm driver passes only a truck that's parked with the button held, and with their margin to spare. The truck then waits for them. | The margin is proved to start at 10 m and to run out with their patience. Its size in between is only tested. |
-| **Cars change order only by completing a pass.** A car leaves the queue only by pulling out, and gets past only on the tick that its pass ends. Vehicles that stay in the truck's lane never overlap or change places. No passing car runs into another, or is passed on the inside by a car that joined after it. | Distances are along the lane. That no two vehicles are drawn touching as they swing out and back is only tested. |
+| **Cars change order only by completing a pass.** A car leaves the queue only by pulling out, and gets past only on the tick that its pass ends. Vehicles that stay in the truck's lane never overlap or change places. No passing car runs into another, or is passed on the inside by a car that joined after it. | Distances are along the lane. The report's followers are proved to be in the order they joined, and the rest of its portrait is only tested. That no two vehicles are drawn touching as they swing out and back is only tested. |
 | **Every car that joins is counted exactly once,** as past or as still following. | The figures on the page are only tested. |
-| A car keeps its kind and never goes backward. In the queue and in a pass, it keeps within its own acceleration and top speed. | Nothing limits braking, or checks how fast a car speeds away once it's past. |
+| A car keeps its kind and never goes backward. In the queue and in a pass, it keeps within its own acceleration and top speed. In a pass, it never loses more than 2 m/s in a tick. | Nothing limits braking outside a pass, or checks how fast a car speeds away once it's past. |
 | A bin is emptied just when the truck's arm reaches it. A round that's finished in time has emptied every bin, and admitted as many cars as its route lists. | That they're the listed kinds of vehicle is only tested. |
-| A driver who is held up honks as their patience runs out, and then every four seconds, and each honk counts once. Behind a parked truck, nobody honks or loses patience. | How much patience each kind has is taken from the table in `car.stet`. |
-| With the truck parked, the advice is green just when holding the button would have the first driver pull out on that tick. The mirror never says that nobody is waiting while a car is in the queue. | While the truck moves, green is a forecast, and someone farther back may still pull out first. The mirror's reasons, its rounding and the colors are only tested. |
+| Drivers join calm, and lose a tick of patience for each tick spent crawling. One who is held up honks as their patience runs out, and then every four seconds, and each honk counts once. Behind a parked truck, nobody honks or loses patience. | How much patience each kind has, and the speed that counts as crawling, are taken from the code. |
+| With the truck parked, the advice is green just when holding the button would have the first driver pull out on that tick. While it moves, green needs enough view from where it would stop. The mirror never says that nobody is waiting while a car is in the queue. | While the truck moves, that the driver then goes is only tested, and someone farther back may pull out first. The forecast assumes a standing start, so a driver who is still rolling may go on amber. The mirror's reasons, its rounding and the colors are only tested. |
 | Wherever the truck stops in a green stretch, a driver standing right behind it has the view that the advice says they want. | That this is what they really want, and that they get past in the end, is only tested, alone and in a procession. |
 | A round earns stars and a score just when it's finished in time, and stops changing once it's over. A day's best is never negative, and is never replaced by a noisier round, or by a slower one that's as noisy. | The number of stars, and saving in the browser, are only tested. |
 
 These are also **only tested**:
 
 - Three stars can be won on every day.
-- The page's clock, its controls and some of its pixels.
+- The page's clock, its controls and some of its pixels. A key that's held as a card opens doesn't close it.
+- No panel covers another from 321 to 961 pixels wide, and on nine screens a honk is always placed where it shows.
 - The menu, the controls, the pause card and one report fit five sizes of phone, down to 320 by 568 either way up, with nothing cut off by its card.
 
-No rule rests on a check at run time. Overflow and indexes that aren't proved safe are checked as the game runs.
+That a pass fits the gap, needs no sudden stop and keeps clear of other cars is checked on every call: a driver plans the pass, and stays put if it fails. The proofs say that no pass skips those checks, and what follows from them. Overflow and indexes that aren't proved safe are checked as the game runs.
 
 Nothing checks how the sounds sound. The look of the scenery, speech bubbles, confetti and fog was checked by eye.
 

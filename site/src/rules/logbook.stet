@@ -20,7 +20,7 @@ pub Logbook is Json
 pub fn Logbook.new() -> Logbook { Logbook {} }
 
 // What's saved may have been damaged. That's checked here and not by Score's type, since one bad
-// day would then make the whole week unreadable.
+// figure would then make the whole week unreadable.
 pub fn Logbook.best(self, day: Day) -> Score? {
   claim if result is some(best) { best.honks >= 0 and best.is_possible_on(day) }
 
