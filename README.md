@@ -1,6 +1,6 @@
 # The Garbage Truck Parade
 
-A one-button game on a 2D canvas. Your garbage truck drives itself down a winding lane, and gathers a tail of commuters, tractors and wedding guests. Pull over at the right moments, and reach the depot before it closes with as few honks as you can. There are five rounds, Monday to Friday, of about two minutes each.
+A one-button game on a 2D canvas. Your garbage truck drives itself down a winding lane, and gathers a tail of commuters, tractors and wedding guests. Pull over at the right moments, and reach the depot before it closes with as few honks as you can. There are five rounds, Monday to Friday, and 999 weekend lanes, of about two minutes each.
 
 It's written in Stet, whose pages are experimental. It has only been tried in Chromium.
 
@@ -8,28 +8,37 @@ It's written in Stet, whose pages are experimental. It has only been tried in Ch
     stet test           # runs the tests, some of them in Chromium
     stet prove          # proves the claims
 
-## Questions for the owner
-
-- **Should the first driver have priority?** They don't, so Friday's tractor can wait 16 seconds behind a parked truck while others overtake it. Priority would hold up the faster cars instead.
-- **Should Thursday's tractor be able to pass?** It needs 68 m and the fog allows 54, so it always ends the round following. Thinner fog, or another vehicle, would change that.
-- **Should drivers lose patience behind a parked truck?** They don't, so their margin never shrinks there. In the fog, a calm commuter won't pass however long you wait, though they would after a few seconds of crawling.
-- **Should cars join out of sight?** They appear 48 m behind the truck, which is just on the screen of a phone, a tablet or a very wide window. Joining farther back would change every day's timing.
-
 ## How to play
 
 **Hold** Space, the down arrow, the big button or the picture to tuck onto the shoulder, and let go to rejoin. During a round, Escape pauses, R starts again and M mutes. Pausing or starting again lets go of the button.
 
 - The **beam** is the empty road that the first driver can see, and the **pin** is how much they want before they'll pass a parked truck. The beam is green when stopping now would let them go, and otherwise the **mirror**, by the button, says what's stopping them.
 - The shoulder is **green** where stopping your cab would give that driver enough view, unless something is coming. Stop near its start, since those behind may need more. The last few meters before the depot are never painted.
-- A **face** shows each driver's patience.
+- A **face** shows each driver's patience. The scoreboard has a row of them, one for each car that's still following, with the front one on the left.
+- **Spare** is the seconds to spare that the report would give if you let go now and never held again. It says "Late" if that would miss the depot, and the round goes on.
+- **Show me,** on a report with fewer than three stars, has the foreman drive that round for three. He uses only the button, never changes it twice within half a second, and finishes with at least two seconds to spare. You can pause him but not hold for him, starting again begins your own round, and his report saves nothing.
+
+## The weekend
+
+Weekend is open from the start. It offers the lowest lane without a star, or lane 1 if all have one. You can type any number from 1 to 999, or ask for a surprise, which is any lane but the one that's showing. Anything else gets a sentence with the range, and starts nothing. A starred report leads from Friday to the weekend, and from each lane but the last to the next.
+
+- A number always gives the same road, scenery, traffic and limits, and opens within a second.
+- A lane has 450 to 750 m to drive, 8 to 12 bins, and 8 to 16 vehicles that join. The road never runs into itself, and no scenery stands on it.
+- Each has fog, heavy oncoming traffic, several tractors or a wedding party, and some mix these.
+- Every vehicle has a view long enough to pass a parked truck, between where it joins and the depot, even while its driver is calm.
+- Every lane can be won with three stars, which never allow more than 10 honks. Never stopping finishes in time, with exactly one star.
+- On at least 30 of lanes 1 to 100, stopping at every green misses three stars.
 
 ## What the brief left open
 
 - Calm drivers only pass a truck that's parked with the button held, and want up to 10 m more than they need. That margin shrinks with their patience.
 - Drivers who are out of patience honk every four seconds that they're held up, and will pass a moving truck if they can see far enough. Anyone may overtake several vehicles at once, and a driver who is being overtaken waits their turn, however long that takes. Nobody pulls out if they'd then have to stop suddenly.
-- Nobody loses patience while the truck is parked, but the clock runs.
+- The first driver has no priority, so Friday's tractor can wait 16 seconds while others overtake it.
+- Thursday's tractor stays behind, since it needs 68 m and the fog allows 54.
+- Nobody loses patience behind a parked truck, but the clock runs.
+- Cars join 48 m behind the truck, or behind the queue if that's longer, even where that's on the screen.
 - If you let go while someone is passing the parked truck, it waits for them. A car counts as following until its pass is complete.
-- Finishing in time earns one star, and few honks earn two more. Each day's best is kept in the browser. A saved best with a negative figure, or more time left than the day has, is ignored. If what's saved can't be read at all, the whole week starts afresh, and the old text is kept under `logbook.unread`. A day's traffic is the same every time.
+- Finishing in time earns one star, and few honks earn two more. The best for each day and each lane is kept in the browser. A saved best that's malformed, or has a negative figure or more time left than its round has, is ignored and costs no other. If nothing that's saved can be read, the game starts afresh, and the old text is kept under `logbook.unread`. A day's traffic is the same every time.
 
 ## The rules, and how they're checked
 
