@@ -1,5 +1,6 @@
 // One day's round: the traffic, the bins, the clock and the score.
 import ./car { Car, honks_now }
+import ./homeward { Run, arm_setback, is_at_next_bin, own_drive }
 import ./lane { Lane }
 import ./logbook { Score }
 import ./oncoming { Oncoming }
@@ -16,10 +17,6 @@ pub const start_line = 70 * meter
 
 // The lane goes on for this many meters beyond the depot.
 const run_out = 130
-
-// The truck's arm is this far behind its nose, and the truck slows this far before a bin.
-pub const arm_setback = 3 * meter
-const slowing_distance = 4 * meter
 
 pub type Happening = honked(Car) | passed(Car) | collected(bin: Int)
 pub data Event { tick: Int, what: Happening }
@@ -124,6 +121,34 @@ pub fn Round.score(self) -> Score? {
   Score { honks: @honks(), seconds_left: @seconds_left() }
 }
 
+// The seconds to spare that the report will give if the button is never held again, or none if
+// the depot will have closed.
+pub fn Round.spare(self) -> Int? {
+  claim if @outcome() is not none { result == @score()?.seconds_left }
+
+  ticks = try @run().ticks_to_spare(@route.bins, @finish_line())
+  ticks.ceil_div(second)
+}
+
+fn Round.run(self) -> Run {
+  Run {
+    truck: @traffic.truck,
+    emptied: @bins_collected,
+    waiting: @traffic.ticks_held(),
+    ticks_left: @ticks_left(),
+  }
+}
+
+// Spare doesn't change while the button is up, so it's the figure that the round will end with.
+// Nothing calls this, since it's only here to be proved.
+pub fn spare_holds_steady(take round: Round) -> Bool {
+  claim result
+
+  before = round.spare()
+  round.step(false)
+  round.spare() == before
+}
+
 // Plays one tick. `is_holding` says whether the player is holding the button.
 pub fn Round.step(edit self, is_holding: Bool) {
   spec is_going = old @outcome() is none
@@ -139,6 +164,10 @@ pub fn Round.step(edit self, is_holding: Bool) {
       or @traffic.truck == truck.after(:collect)
       or (old @traffic.is_truck_held() and truck.is_parked() and @traffic.truck.is_parked())
   }
+
+  // With the button up, it does just what Spare counts on.
+  claim if is_going and not is_holding { @run() == (old @run()).next(@route.bins) }
+  claim identical(@route, old @route)
 
   // Cars change order only by completing a pass.
   claim if is_going { leaves_queue_only_to_pass(old @traffic, @traffic) }
@@ -159,7 +188,7 @@ pub fn Round.step(edit self, is_holding: Bool) {
   @traffic.start_pass(is_holding)
   @traffic.advance(@drive(is_holding))
   note_drivers(edit @events, @traffic, past_before)
-  if distance_to_bin(@route, @bins_collected, @traffic.truck) is some(distance) and distance <= 0 {
+  if is_at_next_bin(@route.bins, @bins_collected, @traffic.truck) {
     @events.push(Event { tick: @traffic.now, what: :collected(@bins_collected) })
     @bins_collected += 1
   }
@@ -180,18 +209,7 @@ fn Round.admit_arrivals(edit self) {
 }
 
 fn Round.drive(self, is_holding: Bool) -> Drive {
-  if is_holding { return :tuck_in }
-  if distance_to_bin(@route, @bins_collected, @traffic.truck) is some(distance)
-      and distance <= slowing_distance {
-    :collect
-  } else {
-    :cruise
-  }
-}
-
-fn distance_to_bin(route: Route, index: Int, truck: Truck) -> Int? {
-  bin = try route.bins.get(index)
-  bin * meter - (truck.nose - arm_setback)
+  if is_holding { :tuck_in } else { own_drive(@route.bins, @bins_collected, @traffic.truck) }
 }
 
 fn note_drivers(edit events: List<Event>, traffic: Traffic, past_before: Int) {

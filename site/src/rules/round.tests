@@ -91,3 +91,55 @@ test "a driver who follows another out doesn't stop dead to let them draw clear"
 
   expect round.traffic.past.size >= 2
 }
+
+// Drives on to the end with the button up, and expects the same Spare all the way.
+fn expect_steady_spare(edit round: Round, spare: Int?) {
+  while round.outcome() is none {
+    expect round.spare() == spare
+    round.step(false)
+  }
+
+  expect round.spare() == spare and round.score()?.seconds_left == spare
+}
+
+test "without a stop, each day's Spare stays put, and its honks are as they always were" {
+  day = each(Day.all)
+  var round = Round(day)
+  expect_steady_spare(edit round, [42, 31, 34, 30, 38][Int(day)])
+  expect round.honks() == [50, 103, 106, 95, 110][Int(day)]
+}
+
+test "Thursday can afford a stop of exactly 30 seconds, and not a tick more" {
+  var round = Round(:thursday)
+  for _ in 0..30 * second { round.step(true) }
+  var late = copy round
+  expect_steady_spare(edit round, 0)
+  expect (round.stars(), round.honks()) == (1, 96)
+
+  late.step(true)
+  expect late.outcome() is none
+  expect_steady_spare(edit late, none)
+  expect late.outcome() == :too_late
+}
+
+test "Spare allows for the drivers that the truck has to wait for" {
+  var round = Round(:monday)
+  for tick in 0..17 * second { round.step(tick >= 16 * second) }
+  expect round.traffic.passing.size == 2 and round.traffic.is_truck_held()
+  expect_steady_spare(edit round, 37)
+}
+
+test "however the button has been pressed, Spare is what the report then gives" (
+  day: Day,
+  head_start: u8,
+  spells: [u8; 5],
+) {
+  set_time_limit(120s)
+  var round = Round(day)
+  for _ in 0..5 * Int(head_start) { round.step(false) }
+  for index, ticks in spells {
+    for _ in 0..Int(ticks) { round.step(index % 2 == 0) }
+  }
+
+  expect_steady_spare(edit round, round.spare())
+}

@@ -144,6 +144,7 @@ pub fn Traffic.start_pass(edit self, is_holding: Bool) {
 
   claim every pass in @passing[(old @passing).size..] { (old self).may_begin(pass, is_holding) }
   claim if @is_truck_held() { is_holding or old @is_truck_held() }
+  claim is_holding or @ticks_held() == old @ticks_held()
 
   // The first driver has the first say, and goes if they decide to.
   claim if (old @queue).first() is some(driver) {
@@ -209,6 +210,21 @@ fn Traffic.has_room_for(self, pass: Pass) -> Bool {
 // Whether someone who is passing counts on the truck staying where it is.
 pub fn Traffic.is_truck_held(self) -> Bool { @passing.any(pass => pass.truck_limit == @truck.nose) }
 
+// How many more ticks the truck has to wait for them.
+pub fn Traffic.ticks_held(self) -> Int {
+  claim result >= 0 and (result > 0) == @is_truck_held()
+  claim every pass in @passing {
+    pass.truck_limit != @truck.nose or pass.end() <= @now + result
+  }
+
+  claim result == 0 or any pass in @passing {
+    pass.truck_limit == @truck.nose and pass.end() == @now + result
+  }
+
+  last = @passing.last_where(pass => pass.truck_limit == @truck.nose) else return 0
+  last.end() - @now
+}
+
 // Moves everything on by a tick.
 pub fn Traffic.advance(edit self, drive: Drive) {
   claim @now == old @now + 1 and @joined == old @joined
@@ -216,6 +232,8 @@ pub fn Traffic.advance(edit self, drive: Drive) {
   claim old @truck.nose <= @truck.nose <= old @truck.nose + cruising_speed
   claim if drive == :tuck_in or not old @is_truck_held() { @truck == (old @truck).after(drive) }
   claim if old @is_truck_held() { old @truck.is_parked() and @truck.is_parked() }
+  claim if drive != :tuck_in and old @is_truck_held() { @truck == old @truck }
+  claim if drive != :tuck_in { @ticks_held() == max(0, old @ticks_held() - 1) }
   claim every place, car in @queue { spends_patience((old @queue)[place], car, @truck) }
   claim if @truck.is_parked() {
     every place, car in @queue {
