@@ -1,7 +1,7 @@
 import test_tabs { BoundingBox, BrowserTab, TestColor, css, wait }
 import ./art/camera { follow }
 import ./art/effects { shout_spot }
-import ./helpers { figure, open_menu, start_monday }
+import ./helpers { figure, open_menu, start_day, start_monday }
 import ./rules/round { Round }
 import ./rules/week { Day }
 
@@ -130,6 +130,16 @@ test "the scoreboard doesn't cover Wednesday's name on a phone that's on its sid
   expect not tab.bounding_box(css("hgroup")).overlaps(tab.bounding_box(css(".board")))
 }
 
+fn expect_panels_fit(tab: BrowserTab, width: Int, height: Int) {
+  tab.resize(width, height)
+  expect not tab.overflows_horizontally(css(".board"))
+  boxes = tab.bounding_boxes(css(".panel, #hold"))
+  for index, box in boxes {
+    expect is_inside(box, screen_box(width, height))
+    expect not boxes[..index].any(other => other.overlaps(box))
+  }
+}
+
 test "no panel covers another or leaves the screen, on any day and at any width" {
   set_time_limit(240s)
   day = each(Day.all)
@@ -141,14 +151,24 @@ test "no panel covers another or leaves the screen, on any day and at any width"
   bins = day.route().bins.size
   while figure(tab, "bins") != "{bins}/{bins}" { wait(1s) }
   for width in 321..1000 by 40 {
-    for height in [320, 500] {
-      tab.resize(width, height)
-      expect not tab.overflows_horizontally(css(".board"))
-      boxes = tab.bounding_boxes(css(".panel, #hold"))
-      for index, box in boxes {
-        expect is_inside(box, screen_box(width, height))
-        expect not boxes[..index].any(other => other.overlaps(box))
-      }
+    for height in [320, 500] { expect_panels_fit(tab, width, height) }
+  }
+}
+
+test "Thursday's ten faces and Spare can be read on the smallest phone, either way up" {
+  set_time_limit(240s)
+  tab = start_day("Thursday")
+  wait(66s)
+  expect tab.count(css("#faces [aria-label$='out of patience']")) == 9
+  expect tab.name_of(css("#faces svg:last-child")) == "Tractor, 70% patience"
+  for (width, height) in [(320, 568), (568, 320)] {
+    expect_panels_fit(tab, width, height)
+    parts = tab.bounding_boxes(css("#spare, #faces svg"))
+    expect parts.size == 11
+    for index, part in parts {
+      expect is_inside(part, tab.bounding_box(css(".board")))
+        and min(part.width, part.height) > 17.0
+      expect not parts[..index].any(other => other.overlaps(part))
     }
   }
 }

@@ -1,5 +1,5 @@
 import test_tabs { css, role, wait }
-import ./helpers { figure, is_held, open_menu, start_monday }
+import ./helpers { figure, is_held, open_menu, start_day, start_monday }
 
 with test_tabs
 
@@ -85,4 +85,47 @@ test "random clicks and keys break nothing, even with a damaged logbook" {
   tab.store(:local, "logbook", "[nonsense")
   expect figure(tab, "target") == "Three stars for 2 honks or fewer."
   tab.run_random_steps(40)
+}
+
+test "Spare runs down to 0 while the button is held, then says Late, and the round goes on" {
+  set_time_limit(240s)
+  tab = start_day("Thursday")
+  expect figure(tab, "spare") == "30"
+  tab.key_down("space")
+  wait(29s)
+  tab.set_frame_rate(40)
+  while figure(tab, "spare") != "0" { wait(25ms) }
+  expect figure(tab, "time") == "1:22"
+  is_late = each(false, true)
+  if is_late { wait(50ms) }
+  tab.key_up("space")
+  tab.set_frame_rate(4)
+
+  wait(40s)
+  expect figure(tab, "spare") == (if is_late { "Late" } else { "0" })
+    and figure(tab, "verdict") == ""
+  wait(44s)
+  if is_late {
+    expect tab.is_visible("The depot has closed")
+  } else {
+    expect figure(tab, "verdict").starts_with("You finished with 96 honks and 0 seconds to spare.")
+  }
+}
+
+test "a car keeps its face until its pass is complete, and Spare allows for the wait" {
+  set_time_limit(120s)
+  tab = start_monday()
+  wait(16s)
+  tab.key_down("space")
+  wait(1s)
+  tab.key_up("space")
+  var counts = List<Int>()
+  while counts.last() != 0 {
+    faces = tab.count(css("#faces svg"))
+    expect figure(tab, "spare") == "37" and figure(tab, "past") == "{2 - faces}"
+    if counts.last() != faces { counts.push(faces) }
+    wait(250ms)
+  }
+
+  expect counts == [2, 1, 0]
 }

@@ -15,6 +15,13 @@ pub fn start_monday() -> BrowserTab {
   tab
 }
 
+pub fn start_day(day: Str) -> BrowserTab {
+  tab = open_menu()
+  tab.click(day)
+  tab.click("Start {day}'s round")
+  tab
+}
+
 pub fn figure(tab: BrowserTab, id: Str) -> Text { tab.texts(css("#{id}")).join("|") }
 
 pub fn is_held(tab: BrowserTab) -> Bool { tab.attribute(css("#hold"), "aria-pressed") == "true" }

@@ -65,8 +65,9 @@ pub fn draw_voices(pen: Pen, round: Round, figures: [Figure], camera: Camera, la
 pub fn shout_spot(camera: Camera, car: Pose) -> Point {
   spot = camera.to_screen(car.moved(right: -4.0 - 22.0 / camera.scale).at)
   is_mirror_beside_button = camera.height <= 480.0 <= camera.width
+  highest = if camera.height <= 480.0 { 120.0 } else { 140.0 }
   lowest = camera.height - if is_mirror_beside_button { 85.0 } else { 150.0 }
-  Point { x: max(55.0, min(spot.x, camera.width - 55.0)), y: max(120.0, min(spot.y, lowest)) }
+  Point { x: max(55.0, min(spot.x, camera.width - 55.0)), y: max(highest, min(spot.y, lowest)) }
 }
 
 // Grows as `progress` leaves 0, and shrinks away as it nears 1.

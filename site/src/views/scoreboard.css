@@ -2,7 +2,7 @@ header {
   position: absolute;
   inset: var(--edge) var(--edge) auto;
   display: grid;
-  grid-template-columns: minmax(max-content, 1fr) minmax(0, 27rem) minmax(max-content, 1fr);
+  grid-template-columns: minmax(max-content, 1fr) minmax(0, 28rem) minmax(max-content, 1fr);
   gap: 8px;
   align-items: start;
   pointer-events: none;
@@ -22,7 +22,7 @@ dd { margin: 0; font-size: 1.6rem; font-weight: 800; line-height: 1.1; font-vari
 .tools { justify-self: end; display: flex; gap: 6px; pointer-events: auto }
 .tools button { width: 44px; height: 44px }
 
-@media (max-width: 760px), (max-height: 480px) {
+@media (max-width: 800px), (max-height: 480px) {
   .board { padding: 6px 12px 8px }
   dl { gap: 0 8px }
   dt { font-size: 0.6rem; letter-spacing: 0 }
@@ -30,13 +30,14 @@ dd { margin: 0; font-size: 1.6rem; font-weight: 800; line-height: 1.1; font-vari
 }
 
 @media (max-width: 640px) {
-  header { grid-template-columns: 1fr auto }
+  header { grid-template-columns: minmax(0, 1fr) auto }
   hgroup { display: none }
   .tools { flex-direction: column }
 }
 
-@media (max-width: 350px) {
+@media (max-width: 400px) {
   .board { padding-inline: 8px }
-  dl { gap: 0 5px }
-  dd { font-size: 1.05rem }
+  dl { gap: 0 4px }
+  dt { font-size: 0.65rem; text-transform: none }
+  dd { font-size: 1rem }
 }

@@ -2,12 +2,14 @@
 import icons { Icon }
 import ../game
 import ../sound
+import ./faces { Faces }
 import ./route_map { RouteMap }
 
 const hurry_seconds = 15
 
 pub view Scoreboard() {
   live seconds = game.round.seconds_left()
+  live spare = game.round.spare()
 
   <header>
     <hgroup class="panel">
@@ -20,6 +22,12 @@ pub view Scoreboard() {
           <dt>"Time"</dt>
           <dd id="time">"{@seconds / 60}:{(@seconds % 60).zero_pad(2)}"</dd>
         </div>
+        <div class.hurry={@spare is none}>
+          <dt>"Spare"</dt>
+          <dd id="spare">
+            if @spare is some(spare) { "{spare}" } else { "Late" }
+          </dd>
+        </div>
         <div>
           <dt>"Bins"</dt>
           <dd id="bins">"{game.round.bins_collected}/{game.round.route.bins.size}"</dd>
@@ -29,6 +37,7 @@ pub view Scoreboard() {
         <div><dt>"Past"</dt><dd id="past">"{game.round.traffic.past.size}"</dd></div>
       </dl>
       <RouteMap/>
+      <Faces/>
     </div>
     <div class="tools">
       <button class="icon panel" aria-label="Pause" on.click={game.pause()}>
