@@ -1,7 +1,7 @@
 // The round that's being played, and what the player is doing with it.
 import storage
 import ./rules/advice { should_yield }
-import ./rules/logbook { Logbook, Score }
+import ./rules/logbook { Logbook, Score, read_logbook }
 import ./rules/round { Round }
 import ./rules/units { meter, second }
 import ./rules/week { Day }
@@ -25,7 +25,7 @@ pub var tick_share = 0.0
 // Whether the round that has just finished beat an earlier one.
 pub var is_new_best = false
 
-live saved = storage.slot("logbook", Logbook())
+live saved = storage.slot("logbook", Logbook(), from_text: read_logbook)
 pub live logbook = @saved.value
 
 pub live is_holding = not @grips.is_empty()

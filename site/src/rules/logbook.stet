@@ -19,8 +19,29 @@ pub Logbook is Json
 
 pub fn Logbook.new() -> Logbook { Logbook {} }
 
-// What's saved may have been damaged. That's checked here and not by Score's type, since one bad
-// figure would then make the whole week unreadable.
+// A damaged entry can stop the whole text from being JSON, so the others are then read one by one.
+// This is none if there's nothing to rescue.
+pub fn read_logbook(text: Str) -> Logbook? {
+  if json.try_decode<Logbook>(text) is some(whole) { return whole }
+
+  var scores = Map<Text, Score>()
+  pieces = text.split('}').list()
+  for piece in pieces[..pieces.size - 1] {
+    (key, score) = last_entry(piece) else continue
+    _ = scores.get_or_insert(key, score)
+  }
+
+  if scores.is_empty() { none } else { Logbook { scores } }
+}
+
+// Reads a piece that ends as `"monday":{"honks":2,"seconds_left":9` does.
+fn last_entry(piece: Str) -> (Text, Score)? {
+  (before, some(fields)) = piece.cut_last('{') else return none
+  (_, key) = before.cut_last('"').0.cut_last('"')
+  (try key, try json.try_decode<Score>(`{` + fields + `}`))
+}
+
+// A saved figure may have been damaged, and still be a number.
 pub fn Logbook.best(self, day: Day) -> Score? {
   claim if result is some(best) { best.honks >= 0 and best.is_possible_on(day) }
 

@@ -26,3 +26,35 @@ test "a saved best that no round could earn is ignored and replaced, and the oth
   expect logbook.best(:monday) == Score { honks: 50, seconds_left: 42 }
   expect logbook.best(:friday) == Score { honks: 0, seconds_left: 0 }
 }
+
+test "one malformed entry is ignored, and costs neither those before it nor those after" {
+  damaged = each(
+    `{"honks":"many","seconds_left":9}`,
+    `{"honks":many,"seconds_left":9}`,
+    `{"honks":2.5,"seconds_left":9}`,
+    `{"honks":99999999999999999999999,"seconds_left":9}`,
+    `{"honks":{"many":[]},"seconds_left":9}`,
+    `{"honks":"}{","seconds_left":9}`,
+    `{"honks":12,"seconds_left":9,`,
+    `{"honks":12}`,
+    `"honks":12,"seconds_left":9}`,
+    `[12,9]`,
+    `"many`,
+    `null`,
+    "",
+  )
+
+  var entries: List<Text> = [
+    `"monday":{"honks":2,"seconds_left":9}`,
+    ` "tuesday" : { "honks": 7, "seconds_left": 3 } `,
+  ]
+  entries.insert(each(0..3), `"friday":` + damaged)
+  logbook = read_logbook(`{"scores":{` + entries.join(",") + `}}`) else panic("nothing was read")
+  expect Day.all.map(day => logbook.stars(day)) == [3, 2, 0, 0, 0]
+  expect logbook.best(:tuesday) == Score { honks: 7, seconds_left: 3 }
+}
+
+test "text with no whole entry in it isn't a logbook" {
+  expect read_logbook(each("", "[nonsense", `{"scores":{"monday":{"seconds_left":9,"honks":1`))
+    is none
+}
