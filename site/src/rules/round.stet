@@ -196,6 +196,12 @@ pub fn Round.step(edit self, is_holding: Bool) {
   proof order_follows(old @traffic, @traffic)
 }
 
+// The round as it ends, if `is_holding` works the button.
+pub fn Round.played(take self, is_holding: fn(Round) -> Bool) -> Round {
+  while @outcome() is none { @step(is_holding(self)) }
+  self
+}
+
 fn Round.admit_arrivals(edit self) {
   claim only_joins(old @traffic, @traffic)
   claim every index in @arrivals_made..@route.arrivals.size {
