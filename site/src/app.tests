@@ -208,7 +208,7 @@ test "the menu fits a phone on every day, with a best to show" {
   }
 }
 
-test "a report with a new best and three buttons fits a phone" {
+test "a report with a new best and four buttons fits a phone" {
   set_time_limit(240s)
   tab = start_monday()
   tab.store(:local, "logbook", `{"scores":{"monday":{"honks":100,"seconds_left":9}}}`)

@@ -1,6 +1,7 @@
 // The round that's being played, and what the player is doing with it.
 import storage
 import ./rules/advice { should_yield }
+import ./rules/foreman { Plan, plan_for }
 import ./rules/logbook { Logbook, Score, read_logbook }
 import ./rules/round { Round }
 import ./rules/units { meter, second }
@@ -19,6 +20,10 @@ pub var phase = Phase.menu
 pub var round = demonstration(:monday)
 var grips = Set<Grip>()
 
+// The foreman works the button by this, and it's none while the player is in charge.
+var plan: Plan? = none
+pub live is_foreman_driving = @plan is not none
+
 // How much of the next tick has gone by, from 0 to 1.
 pub var tick_share = 0.0
 
@@ -28,7 +33,7 @@ pub var is_new_best = false
 live saved = storage.slot("logbook", Logbook(), from_text: read_logbook)
 pub live logbook = @saved.value
 
-pub live is_holding = not @grips.is_empty()
+pub live is_holding = @plan?.is_holding(@round.traffic.now) else (not @grips.is_empty())
 
 // The round behind the menu opens with a procession that has had time to build up.
 fn demonstration(day: Day) -> Round {
@@ -39,14 +44,21 @@ fn demonstration(day: Day) -> Round {
 
 pub fn show_menu(day: Day) {
   @round = demonstration(day)
+  @plan = none
   enter(:menu)
 }
 
 pub fn start(day: Day) {
   sound.wake()
   @round = Round(day)
+  @plan = none
   @tick_share = 0.0
   enter(:playing)
+}
+
+pub fn show_me() {
+  start(@round.day)
+  @plan = plan_for(@round) else panic("the foreman can win every round")
 }
 
 pub fn pause() {
@@ -64,7 +76,7 @@ fn enter(next: Phase) {
 }
 
 pub fn hold(take grip: Grip) {
-  if @phase == :playing { @grips.add(grip) }
+  if @phase == :playing and not @is_foreman_driving { @grips.add(grip) }
 }
 
 pub fn release(grip: Grip) { @grips.swap_remove(grip) }
@@ -96,6 +108,7 @@ fn finish() {
   enter(:finished)
   sound.play_ending(@round.outcome() == :on_time)
   @is_new_best = false
+  if @is_foreman_driving { return }
 
   finished = @round
   day = finished.day

@@ -40,7 +40,7 @@ test "time runs out on a truck that stays parked, and the held key doesn't dismi
   tab.key_up("space")
   expect tab.is_visible("The depot has closed") and tab.is_visible(role(:img, "0 of 3 stars"))
   expect figure(tab, "tally") == "2 joined: 0 past, 2 still following"
-  expect tab.texts(css("dialog button")) == ["Menu", "Try again"]
+  expect tab.texts(css("dialog button")) == ["Menu", "Show me", "Try again"]
   expect tab.stored(:local, "logbook") is none
   tab.click("Try again")
   expect figure(tab, "time") == "2:00" and not is_held(tab)
@@ -60,6 +60,7 @@ test "three well-placed stops earn three stars, which are still there after a re
   wait(25s)
   expect tab.is_visible(role(:img, "3 of 3 stars")) and tab.is_visible("Your best yet")
   expect figure(tab, "tally") == "9 joined: 9 past, 0 still following"
+  expect tab.texts(css("dialog button")) == ["Menu", "Try again", "On to Tuesday"]
   portrait = css("dialog canvas")
   road = tab.color_at(portrait, 1.0, 0.33 * tab.bounding_box(portrait).height)
   expect (road.r, road.g, road.b) == (0x74, 0x77, 0x7d)
@@ -128,4 +129,48 @@ test "a car keeps its face until its pass is complete, and Spare allows for the 
   }
 
   expect counts == [2, 1, 0]
+}
+
+test "the foreman ignores the player's holding, can be paused, wins three stars and saves nothing" {
+  set_time_limit(240s)
+  tab = start_day("Wednesday")
+  wait(86s)
+  tab.click("Show me")
+  tab.key_down("space")
+  wait(10s)
+  expect tab.is_visible("The foreman is driving") and tab.is_visible("The button is up")
+  expect not is_held(tab) and figure(tab, "spare") == "34"
+  tab.key_up("space")
+
+  // His first stop is from 13.75 seconds to 27.55.
+  wait(5500ms)
+  tab.press("escape")
+  wait(20s)
+  tab.click("Carry on")
+  expect figure(tab, "time") == "1:43"
+  expect is_held(tab) and tab.is_visible("He's holding the button")
+
+  wait(100s)
+  expect tab.is_visible("The foreman's round") and tab.is_visible(role(:img, "3 of 3 stars"))
+  expect figure(tab, "verdict")
+    == "He finished with 0 honks and 4 seconds to spare. His stars aren't saved."
+  expect tab.texts(css("dialog :is(button, .badge)")) == ["Menu", "Try again", "On to Thursday"]
+  tab.reload()
+  tab.click("Wednesday")
+  expect figure(tab, "target").ends_with("Your best is 106.") and tab.count(css(".earned")) == 1
+}
+
+test "R takes the round back from the foreman, even while he's holding the button" {
+  set_time_limit(240s)
+  tab = start_day("Wednesday")
+  wait(86s)
+  tab.click("Show me")
+  wait(15s)
+  expect is_held(tab)
+  tab.press("r")
+  expect figure(tab, "time") == "1:58" and not is_held(tab)
+  wait(15s)
+  expect not is_held(tab) and not tab.is_visible("The foreman is driving")
+  tab.key_down("space")
+  expect is_held(tab)
 }

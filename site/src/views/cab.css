@@ -18,6 +18,10 @@ p.clear { background: #c9f7d9 }
 
 #hold[aria-pressed="true"] { translate: 0 5px; background: var(--yellow); box-shadow: none }
 
+#hold.foreman { flex-direction: column; gap: 0; opacity: 1; line-height: 1.15; cursor: default }
+#hold.foreman[aria-pressed="false"] { background: #8fd3ff }
+small { color: inherit; font-size: 0.8em; font-weight: 600 }
+
 kbd { border-color: currentColor; color: inherit; font-size: 0.8rem }
 
 @media (hover: none) {

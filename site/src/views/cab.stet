@@ -16,14 +16,25 @@ pub view Cab() {
       id="hold"
       class="big"
       autofocus
-      aria-label="Hold to pull over"
+      class.foreman={game.is_foreman_driving}
+      aria-label={
+        if game.is_foreman_driving { "The foreman is driving" } else { "Hold to pull over" }
+      }
+      aria-disabled={game.is_foreman_driving}
       aria-pressed={game.is_holding}
       on.keydown.enter={input.hold_key(event)}
       on.pointerdown={input.pointer_down(event)}
       on.pointermove={}
     >
-      if game.is_holding { "Let go to drive on" } else { "Hold to pull over" }
-      <kbd>"Space"</kbd>
+      if game.is_foreman_driving {
+        <span>"The foreman is driving"</span>
+        <small>
+          if game.is_holding { "He's holding the button" } else { "The button is up" }
+        </small>
+      } else {
+        if game.is_holding { "Let go to drive on" } else { "Hold to pull over" }
+        <kbd>"Space"</kbd>
+      }
     </button>
   </footer>
 }

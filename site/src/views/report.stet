@@ -12,15 +12,19 @@ pub view Report() {
 
   <dialog.AlertDialog
     class="report"
-    aria-label="{@day.label}'s report"
+    aria-label={
+      if game.is_foreman_driving { "The foreman's report" } else { "{@day.label}'s report" }
+    }
     on.close={game.show_menu(@day)}
     on.keydown={input.ignore_repeat(event)}
   >
     <div class="rating"><StarRow stars={game.round.stars()}/></div>
     // The focus starts here, where a space bar that's still held down can't press anything.
-    <h2 tabindex="-1" autofocus>{headline(game.round.stars())}</h2>
+    <h2 tabindex="-1" autofocus>
+      if game.is_foreman_driving { "The foreman's round" } else { "{headline(game.round.stars())}" }
+    </h2>
     if game.is_new_best { <p><span class="badge success">"Your best yet"</span></p> }
-    <p id="verdict">{verdict(game.round)}</p>
+    <p id="verdict">{verdict(game.round, is_foremans: game.is_foreman_driving)}</p>
     <canvas
       role="img"
       aria-label="The whole parade, with each driver's honks"
@@ -32,9 +36,14 @@ pub view Report() {
     }
     <footer>
       <button class="ghost" on.click={game.show_menu(@day)}>"Menu"</button>
+      if game.round.stars() < 3 { <button on.click={game.show_me()}>"Show me"</button> }
       if game.round.stars() > 0 and @day.next() is some(next) {
-        <button on.click={game.start(@day)}>"Try again"</button>
-        <button class="primary" on.click={game.show_menu(next)}>"On to {next.label}"</button>
+        <button class.primary={game.is_foreman_driving} on.click={game.start(@day)}>
+          "Try again"
+        </button>
+        <button class.primary={not game.is_foreman_driving} on.click={game.show_menu(next)}>
+          "On to {next.label}"
+        </button>
       } else {
         <button class="primary" on.click={game.start(@day)}>"Try again"</button>
       }
@@ -53,7 +62,7 @@ table headline(stars: Int) -> Str {
   else => "The depot has closed"
 }
 
-fn verdict(round: Round) -> Text {
+fn verdict(round: Round, is_foremans: Bool = false) -> Text {
   route = round.route
   if round.outcome() == :too_late {
     return "Time ran out with {round.bins_collected} of {route.bins.size} bins emptied. Try fewer stops, or shorter ones."
@@ -61,6 +70,10 @@ fn verdict(round: Round) -> Text {
 
   honks = round.honks().with_noun("honk", "honks")
   spare = round.seconds_left().with_noun("second", "seconds")
+  if is_foremans {
+    return "He finished with {honks} and {spare} to spare. His stars aren't saved."
+  }
+
   "You finished with {honks} and {spare} to spare." + match round.stars() {
     1 => " Keep it to {route.two_star_honks} honks for a second star."
     2 => " Keep it to {route.three_star_honks} honks for a third star."
