@@ -68,7 +68,7 @@ fn search(take round: Round, plan: Plan, edit dead_ends: List<Progress>) -> Plan
   }
 
   var green_ticks = 0
-  while round.honks() <= round.route.three_star_honks {
+  while round.honks() <= round.route.limits.three_star_honks {
     if round.outcome() is not none { return plan }
 
     green_ticks = if should_yield(round.traffic) { green_ticks + 1 } else { 0 }

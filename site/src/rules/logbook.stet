@@ -10,7 +10,7 @@ pub fn Score.beats(self, other: Score) -> Bool {
 }
 
 pub fn Score.is_possible_on(self, day: Day) -> Bool {
-  @honks >= 0 and 0 <= @seconds_left <= day.route().seconds
+  @honks >= 0 and 0 <= @seconds_left <= day.route().limits.seconds
 }
 
 // The keys are the days' names.
@@ -51,7 +51,7 @@ pub fn Logbook.best(self, day: Day) -> Score? {
 
 pub fn Logbook.stars(self, day: Day) -> Int {
   best = @best(day) else return 0
-  day.route().stars_for(best.honks)
+  day.route().limits.stars_for(best.honks)
 }
 
 pub fn Logbook.enter(edit self, day: Day, score: Score) {

@@ -9,7 +9,8 @@ test "fewer honks win, and time breaks a tie" {
 }
 
 test "a star is earned right up to its limit" {
-  expect [0, 2, 3, 15, 16].map(honks => Day.monday.route().stars_for(honks)) == [3, 3, 2, 2, 1]
+  expect [0, 2, 3, 15, 16].map(honks => Day.monday.route().limits.stars_for(honks))
+    == [3, 3, 2, 2, 1]
 }
 
 test "a saved best that no round could earn is ignored and replaced, and the other days are kept" {

@@ -36,7 +36,7 @@ pub type Round {
   claim @route == @day.route()
   claim is_playable(@route, @traffic.lane.meters() - run_out)
   claim @traffic.lane.visibility == @route.visibility
-  claim 0 <= @traffic.now <= @route.seconds * second
+  claim 0 <= @traffic.now <= @route.limits.seconds * second
 
   // The bins that have been emptied are just those that the truck's arm has reached.
   claim 0 <= @bins_collected <= @route.bins.size
@@ -72,7 +72,7 @@ pub proof fn a_finished_round_is_complete(round: Round) {
   claim if round.outcome() == :on_time {
     round.bins_collected == round.route.bins.size
       and round.traffic.joined == round.route.arrivals.sum(arrival => arrival.kinds.size)
-      and round.traffic.now <= round.route.seconds * second
+      and round.traffic.now <= round.route.limits.seconds * second
   }
 }
 
@@ -89,7 +89,7 @@ pub fn Round.new(day: Day) -> Round {
 
 pub fn Round.finish_line(self) -> Int { (@traffic.lane.meters() - run_out) * meter }
 
-pub fn Round.ticks_left(self) -> Int { @route.seconds * second - @traffic.now }
+pub fn Round.ticks_left(self) -> Int { @route.limits.seconds * second - @traffic.now }
 
 pub fn Round.seconds_left(self) -> Int { @ticks_left().ceil_div(second) }
 
@@ -109,7 +109,7 @@ pub fn Round.stars(self) -> Stars {
   // No amount of courtesy makes up for an unfinished round, and no honking spoils a finished one.
   claim (result > 0) == (@outcome() == :on_time)
 
-  if @outcome() == :on_time { @route.stars_for(@honks()) } else { 0 }
+  if @outcome() == :on_time { @route.limits.stars_for(@honks()) } else { 0 }
 }
 
 // What goes in the logbook.

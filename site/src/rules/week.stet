@@ -24,6 +24,10 @@ pub data Route {
   arrivals: List<Arrival>,
   // This is where each oncoming car is when the round starts.
   oncoming: List<Int>,
+  limits: Limits,
+}
+
+pub data Limits {
   // The depot closes after this long.
   seconds: Int,
   // These are the most honks that still earn three stars, and two.
@@ -36,7 +40,7 @@ pub fn Route.is_foggy(self) -> Bool { @visibility < clear_visibility }
 pub type Stars = Int where 0 <= it <= 3
 
 // The stars for a round that was finished in time.
-pub fn Route.stars_for(self, honks: Int) -> Stars {
+pub fn Limits.stars_for(self, honks: Int) -> Stars {
   if honks <= @three_star_honks { return 3 }
   if honks <= @two_star_honks { 2 } else { 1 }
 }
@@ -65,9 +69,7 @@ const buttercup_lane = Route {
     Arrival { at: 355, kinds: [:wedding_car, :guest, :guest, :wedding_bus] },
   ],
   oncoming: [170, 500, 900],
-  seconds: 120,
-  three_star_honks: 2,
-  two_star_honks: 15,
+  limits: Limits { seconds: 120, three_star_honks: 2, two_star_honks: 15 },
 }
 
 const harvest_hill = Route {
@@ -86,9 +88,7 @@ const harvest_hill = Route {
     Arrival { at: 545, kinds: [:van] },
   ],
   oncoming: [260, 720, 1350],
-  seconds: 120,
-  three_star_honks: 6,
-  two_star_honks: 20,
+  limits: Limits { seconds: 120, three_star_honks: 6, two_star_honks: 20 },
 }
 
 const market_road = Route {
@@ -106,9 +106,7 @@ const market_road = Route {
     Arrival { at: 420, kinds: [:van, :roadster] },
   ],
   oncoming: [150, 255, 280, 305, 520, 545, 660, 690, 900, 930, 1040, 1065, 1090, 1115, 1400],
-  seconds: 118,
-  three_star_honks: 3,
-  two_star_honks: 15,
+  limits: Limits { seconds: 118, three_star_honks: 3, two_star_honks: 15 },
 }
 
 const misty_bottom = Route {
@@ -129,9 +127,7 @@ const misty_bottom = Route {
     Arrival { at: 440, kinds: [:tractor] },
   ],
   oncoming: [200, 480, 800, 1180],
-  seconds: 112,
-  three_star_honks: 6,
-  two_star_honks: 20,
+  limits: Limits { seconds: 112, three_star_honks: 6, two_star_honks: 20 },
 }
 
 const church_lane = Route {
@@ -149,7 +145,5 @@ const church_lane = Route {
     Arrival { at: 420, kinds: [:wedding_car, :guest, :guest, :wedding_bus, :guest, :guest] },
   ],
   oncoming: [190, 440, 840, 1500],
-  seconds: 135,
-  three_star_honks: 4,
-  two_star_honks: 18,
+  limits: Limits { seconds: 135, three_star_honks: 4, two_star_honks: 18 },
 }

@@ -38,7 +38,7 @@ pub view Menu() {
     <div>
       <p id="blurb"><b>"{@chosen.place}. "</b>{@chosen.blurb}</p>
       <p id="target" class="muted">
-        "Three stars for {@chosen.route().three_star_honks} honks or fewer."
+        "Three stars for {@chosen.route().limits.three_star_honks} honks or fewer."
         if game.logbook.best(@chosen) is some(best) { " Your best is {best.honks}." }
       </p>
     </div>

@@ -75,8 +75,8 @@ fn verdict(round: Round, is_foremans: Bool = false) -> Text {
   }
 
   "You finished with {honks} and {spare} to spare." + match round.stars() {
-    1 => " Keep it to {route.two_star_honks} honks for a second star."
-    2 => " Keep it to {route.three_star_honks} honks for a third star."
+    1 => " Keep it to {route.limits.two_star_honks} honks for a second star."
+    2 => " Keep it to {route.limits.three_star_honks} honks for a third star."
     else => ""
   }
 }
