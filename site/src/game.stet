@@ -113,8 +113,8 @@ fn finish() {
   finished = @round
   day = finished.day
   score = finished.score() else return
-  @is_new_best = @logbook.best(day) is some(best) and score.beats(best)
-  @saved.change(it => it.enter(day, score))
+  @is_new_best = @logbook.best(:weekday(day)) is some(best) and score.beats(best)
+  @saved.change(it => it.enter(:weekday(day), score))
 }
 
 task pause_when_away {

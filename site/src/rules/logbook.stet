@@ -1,6 +1,7 @@
-// The player's best finished round on each day.
+// The player's best finished round on each day and each weekend lane.
 import json { Json }
-import ./week { Day }
+import ./shift { Shift }
+import ./weekend { LaneNumber, last_lane }
 
 pub data Score { honks: Int, seconds_left: Int }
 pub Score is Json
@@ -9,13 +10,19 @@ pub fn Score.beats(self, other: Score) -> Bool {
   @honks < other.honks or (@honks == other.honks and @seconds_left > other.seconds_left)
 }
 
-pub fn Score.is_possible_on(self, day: Day) -> Bool {
-  @honks >= 0 and 0 <= @seconds_left <= day.route().limits.seconds
+pub fn Score.is_possible_on(self, shift: Shift) -> Bool {
+  @honks >= 0 and 0 <= @seconds_left <= shift.limits().seconds
 }
 
-// The keys are the days' names.
 pub type Logbook { scores: Map<Text, Score> = Map() }
 pub Logbook is Json
+
+fn key_of(shift: Shift) -> Text {
+  match shift {
+    :weekday(day) => day.name
+    :weekend(number) => "lane-{number}"
+  }
+}
 
 pub fn Logbook.new() -> Logbook { Logbook {} }
 
@@ -42,32 +49,47 @@ fn last_entry(piece: Str) -> (Text, Score)? {
 }
 
 // A saved figure may have been damaged, and still be a number.
-pub fn Logbook.best(self, day: Day) -> Score? {
-  claim if result is some(best) { best.honks >= 0 and best.is_possible_on(day) }
+pub fn Logbook.best(self, shift: Shift) -> Score? {
+  claim if result is some(best) { best.honks >= 0 and best.is_possible_on(shift) }
 
-  score = try @scores.get(day.name)
-  if score.is_possible_on(day) { score } else { none }
+  score = try @scores.get(key_of(shift))
+  if score.is_possible_on(shift) { score } else { none }
 }
 
-pub fn Logbook.stars(self, day: Day) -> Int {
-  best = @best(day) else return 0
-  day.route().limits.stars_for(best.honks)
+pub fn Logbook.stars(self, shift: Shift) -> Int {
+  best = @best(shift) else return 0
+  shift.limits().stars_for(best.honks)
 }
 
-pub fn Logbook.enter(edit self, day: Day, score: Score) {
-  proved require score.is_possible_on(day)
-
-  // A noisier round never replaces a quieter one, and the other days are left alone.
-  claim @best(day) is some(best)
-    and best.honks == min(score.honks, (old @best(day))?.honks else score.honks)
-  claim every other: Day { other == day or @best(other) == old @best(other) }
-
-  // Time breaks a tie.
-  claim @best(day) == score or @best(day) == old @best(day)
-  claim if old @best(day) is some(earlier) and earlier.honks == score.honks {
-    @best(day)?.seconds_left == max(earlier.seconds_left, score.seconds_left)
+// The lane that Weekend offers.
+pub fn Logbook.next_lane(self) -> LaneNumber {
+  claim every number: LaneNumber {
+    if @stars(:weekend(number)) == 0 { result <= number and @stars(:weekend(result)) == 0 }
   }
 
-  if @best(day) is some(best) and not score.beats(best) { return }
-  @scores[day.name] = score
+  claim result == 1 or @stars(:weekend(result)) == 0
+
+  for number in 1..=last_lane {
+    if @stars(:weekend(number)) == 0 { return number }
+  }
+
+  1
+}
+
+pub fn Logbook.enter(edit self, shift: Shift, score: Score) {
+  proved require score.is_possible_on(shift)
+
+  // A noisier round never replaces a quieter one, and the other bests are left alone.
+  claim @best(shift) is some(best)
+    and best.honks == min(score.honks, (old @best(shift))?.honks else score.honks)
+  claim every other: Shift { other == shift or @best(other) == old @best(other) }
+
+  // Time breaks a tie.
+  claim @best(shift) == score or @best(shift) == old @best(shift)
+  claim if old @best(shift) is some(earlier) and earlier.honks == score.honks {
+    @best(shift)?.seconds_left == max(earlier.seconds_left, score.seconds_left)
+  }
+
+  if @best(shift) is some(best) and not score.beats(best) { return }
+  @scores[key_of(shift)] = score
 }

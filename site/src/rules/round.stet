@@ -115,7 +115,9 @@ pub fn Round.stars(self) -> Stars {
 // What goes in the logbook.
 pub fn Round.score(self) -> Score? {
   claim (result is not none) == (@outcome() == :on_time)
-  claim if result is some(score) { score.honks == @honks() and score.is_possible_on(@day) }
+  claim if result is some(score) {
+    score.honks == @honks() and score.is_possible_on(:weekday(@day))
+  }
 
   if @outcome() != :on_time { return none }
   Score { honks: @honks(), seconds_left: @seconds_left() }

@@ -31,7 +31,7 @@ pub view Menu() {
           on.click={game.show_menu(day)}
         >
           <b>{day.label.first_bytes(3)}</b>
-          <StarRow stars={game.logbook.stars(day)}/>
+          <StarRow stars={game.logbook.stars(:weekday(day))}/>
         </button>
       }
     </div>
@@ -39,7 +39,7 @@ pub view Menu() {
       <p id="blurb"><b>"{@chosen.place}. "</b>{@chosen.blurb}</p>
       <p id="target" class="muted">
         "Three stars for {@chosen.route().limits.three_star_honks} honks or fewer."
-        if game.logbook.best(@chosen) is some(best) { " Your best is {best.honks}." }
+        if game.logbook.best(:weekday(@chosen)) is some(best) { " Your best is {best.honks}." }
       </p>
     </div>
     <button class="big" autofocus on.click={game.start(@chosen)}>

@@ -1,0 +1,33 @@
+// Anything that the player can choose to drive.
+import ./week { Day, Limits }
+import ./weekend { LaneNumber, brief_for, place_of }
+
+pub type Shift = weekday(Day) | weekend(LaneNumber)
+
+pub fn Shift.label(self) -> Text {
+  match self {
+    :weekday(day) => day.label
+    :weekend(number) => "Lane {number}"
+  }
+}
+
+pub fn Shift.place(self) -> Text {
+  match self {
+    :weekday(day) => day.place
+    :weekend(number) => place_of(number)
+  }
+}
+
+pub fn Shift.blurb(self) -> Text {
+  match self {
+    :weekday(day) => day.blurb
+    :weekend(number) => brief_for(number).blurb()
+  }
+}
+
+pub fn Shift.limits(self) -> Limits {
+  match self {
+    :weekday(day) => day.route().limits
+    :weekend(number) => brief_for(number).limits
+  }
+}
