@@ -17,7 +17,7 @@ pub type Phase = menu | playing | paused | finished
 pub type Grip = key(code: Text) | pointer(id: Int)
 
 pub var phase = Phase.menu
-pub var round = demonstration(:monday)
+pub var round = demonstration(Round(:monday))
 var grips = Set<Grip>()
 
 // The foreman works the button by this, and it's none while the player is in charge.
@@ -36,28 +36,31 @@ pub live logbook = @saved.value
 pub live is_holding = @plan?.is_holding(@round.traffic.now) else (not @grips.is_empty())
 
 // The round behind the menu opens with a procession that has had time to build up.
-fn demonstration(day: Day) -> Round {
-  var shown = Round(day)
+fn demonstration(take shown: Round) -> Round {
   while shown.outcome() is none and shown.traffic.truck.nose < 420 * meter { shown.step(false) }
   shown
 }
 
-pub fn show_menu(day: Day) {
-  @round = demonstration(day)
+pub fn choose(day: Day) { show_menu(Round(day)) }
+
+pub fn back_to_menu() { show_menu(@round.afresh()) }
+
+fn show_menu(take chosen: Round) {
+  @round = demonstration(chosen)
   @plan = none
   enter(:menu)
 }
 
-pub fn start(day: Day) {
+pub fn start() {
   sound.wake()
-  @round = Round(day)
+  @round = @round.afresh()
   @plan = none
   @tick_share = 0.0
   enter(:playing)
 }
 
 pub fn show_me() {
-  start(@round.day)
+  start()
   @plan = plan_for(@round) else panic("the foreman can win every round")
 }
 
@@ -94,7 +97,7 @@ pub fn pass_time(seconds: F64) {
 
 fn demonstrate() {
   @round.step(should_yield(@round.traffic))
-  if @round.outcome() is not none { @round = Round(@round.day) }
+  if @round.outcome() is not none { @round = @round.afresh() }
 }
 
 fn play_tick() {
@@ -111,10 +114,10 @@ fn finish() {
   if @is_foreman_driving { return }
 
   finished = @round
-  day = finished.day
+  shift = finished.shift
   score = finished.score() else return
-  @is_new_best = @logbook.best(:weekday(day)) is some(best) and score.beats(best)
-  @saved.change(it => it.enter(:weekday(day), score))
+  @is_new_best = @logbook.best(shift) is some(best) and score.beats(best)
+  @saved.change(it => it.enter(shift, score))
 }
 
 task pause_when_away {

@@ -24,7 +24,7 @@ pub fn run_shortcut(event: KeyEvent) {
   if event.repeat { return }
   match @listener.press(event, commands) {
     some(:pause) => game.pause()
-    some(:restart) => game.start(game.round.day)
+    some(:restart) => game.start()
     some(:mute) => sound.toggle()
     none => {}
   }

@@ -1,10 +1,12 @@
-// Lays out the fields, hedges and cottages around a lane. The same day always gets the same ones.
+// Lays out the fields, hedges and cottages around a lane. The same shift always gets the same ones.
 import math { tau }
 import random { Rng }
 import ../rules/geometry { Point, Pose, blend }
 import ../rules/lane { Lane, hedge_offset }
 import ../rules/round { Round }
+import ../rules/shift { Shift }
 import ../rules/units { meter, to_meters }
+import ../rules/weekend { brief_for }
 import ./road { strip }
 
 const field_size = 34.0
@@ -37,7 +39,12 @@ type Planner { rng: Rng, road: List<Point>, landmarks: List<Prop> = [], props: L
 pub fn countryside_for(round: Round) -> Countryside {
   lane = round.traffic.lane
   road = strip(lane, -60.0, F64(lane.meters()), 0.0)
-  var planner = Planner { rng: random.new(Int(round.day) + 11), road }
+  seed = match round.shift {
+    :weekday(day) => Int(day) + 11
+    :weekend(number) => number + 1000
+  }
+
+  var planner = Planner { rng: random.new(seed), road }
   planner.build_village(round)
   fields = planner.survey_fields()
   for field in fields { planner.dig_pond(field) }
@@ -56,13 +63,20 @@ fn Planner.build_village(edit self, round: Round) {
 
   finish = lane.pose(to_meters(round.finish_line()) + F64(depot_gate))
   @landmarks.push(Prop { thing: :depot, pose: finish.moved(right: 16.0), radius: 11.0, variety: 0 })
-  if round.day == :friday {
+  if has_church(round.shift) {
     @landmarks.push(Prop {
       thing: :church,
       pose: finish.moved(forward: 12.0, right: -16.0),
       radius: 10.0,
       variety: 0,
     })
+  }
+}
+
+fn has_church(shift: Shift) -> Bool {
+  match shift {
+    :weekday(day) => day == :friday
+    :weekend(number) => brief_for(number).troubles.has(:wedding)
   }
 }
 

@@ -1,5 +1,7 @@
 // Each day of the week has a season of its own.
+import ../rules/shift { Shift }
 import ../rules/week { Day }
+import ../rules/weekend { brief_for }
 
 // A clump of leaves is shaded in three colors.
 pub data Foliage { dark: Text, middle: Text, light: Text }
@@ -22,6 +24,15 @@ const olive = Foliage { dark: "#52642f", middle: "#6b7f38", light: "#8b9c48" }
 const maple = Foliage { dark: "#a5452b", middle: "#c95f31", light: "#e4853f" }
 const birch = Foliage { dark: "#b98428", middle: "#dba633", light: "#f0c756" }
 const pine = Foliage { dark: "#2c5148", middle: "#3b6758", light: "#517f69" }
+
+// A weekend lane borrows the season of one of the days.
+pub fn season_of(shift: Shift) -> Day {
+  match shift {
+    :weekday(day) => day
+    :weekend(number) if brief_for(number).troubles.has(:fog) => :thursday
+    :weekend(number) => Day.all[number % Day.all.size]
+  }
+}
 
 pub fn palette_for(day: Day) -> Palette {
   match day {

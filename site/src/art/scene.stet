@@ -2,9 +2,9 @@
 import browser
 import ../rules/advice { is_close, outlook }
 import ../rules/round { Round }
+import ../rules/shift { Shift }
 import ../rules/units { to_meters }
 import ../rules/traffic { Traffic }
-import ../rules/week { Day }
 import ./backdrop { Backdrop, tile_reach }
 import ./bins { draw_bins }
 import ./brush { Pen, placed }
@@ -15,14 +15,16 @@ import ./figures { age_of, car_figures, lagging, oncoming_poses, truck_pose }
 import ./garbage_truck { draw_truck }
 import ./camera { Camera, Subject, follow }
 import ./guides { draw_good_spots, draw_mood, draw_sight }
-import ./palette { palette_for }
+import ./palette { palette_for, season_of }
 import ./road { draw_finish_line }
 import ./scenery { draw_scenery }
 
 // What's kept from one frame to the next.
-pub type Scene { day: Day, land: Countryside, backdrop: Backdrop = Backdrop(0.0) }
+pub type Scene { shift: Shift, land: Countryside, backdrop: Backdrop = Backdrop(0.0) }
 
-pub fn Scene.new(round: Round) -> Scene { Scene { day: round.day, land: countryside_for(round) } }
+pub fn Scene.new(round: Round) -> Scene {
+  Scene { shift: round.shift, land: countryside_for(round) }
+}
 
 pub fn Scene.draw(edit self, canvas: HTMLCanvasElement, round: Round, subject: Subject, lag: F64) {
   pen = canvas.get_context("2d") else return
@@ -38,7 +40,7 @@ pub fn Scene.draw(edit self, canvas: HTMLCanvasElement, round: Round, subject: S
     subject: subject,
   )
   sharpness = fit(canvas, pen)
-  if round.day != @day { self = Scene(round) }
+  if round.shift != @shift { self = Scene(round) }
   if @backdrop.pixels_per_meter != camera.scale * sharpness {
     @backdrop = Backdrop(camera.scale * sharpness)
   }
@@ -46,7 +48,7 @@ pub fn Scene.draw(edit self, canvas: HTMLCanvasElement, round: Round, subject: S
   pen.save()
   look_through(pen, camera)
   @backdrop.draw(pen, camera, (tile, middle) => {
-    draw_scenery(tile, @land, lane, palette_for(round.day), middle, tile_reach)
+    draw_scenery(tile, @land, lane, palette_for(season_of(round.shift)), middle, tile_reach)
     draw_finish_line(tile, lane.pose(to_meters(round.finish_line())))
   })
 

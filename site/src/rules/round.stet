@@ -1,4 +1,4 @@
-// One day's round: the traffic, the bins, the clock and the score.
+// One shift's round: the traffic, the bins, the clock and the score.
 import ./car { Car, honks_now }
 import ./homeward { Run, arm_setback, is_at_next_bin, own_drive }
 import ./lane { Lane }
@@ -8,6 +8,7 @@ import ./order {
   gets_past_only_by_finishing, keeps_order_on_road, leaves_queue_only_to_pass, only_joins,
   order_follows, starts_only_fair_passes,
 }
+import ./shift { Shift }
 import ./traffic { Traffic }
 import ./truck { Drive, Truck, cruising_speed }
 import ./units { meter, second }
@@ -26,15 +27,17 @@ fn is_honk(event: Event) -> Bool { event.what is :honked(_) }
 pub type Outcome = on_time | too_late
 
 pub type Round {
-  pub readonly day: Day,
+  pub readonly shift: Shift,
   pub readonly route: Route,
   pub readonly traffic: Traffic,
   pub readonly bins_collected: Int = 0,
   pub readonly events: List<Event> = [],
   arrivals_made: Int = 0,
 }
-  claim @route == @day.route()
+  claim if @shift is :weekday(day) { @route == day.route() }
+  claim @route.limits == @shift.limits()
   claim is_playable(@route, @traffic.lane.meters() - run_out)
+  claim @traffic.lane.meters() == @route.meters() + run_out
   claim @traffic.lane.visibility == @route.visibility
   claim 0 <= @traffic.now <= @route.limits.seconds * second
 
@@ -80,11 +83,22 @@ pub proof fn nobody_passes_into_the_fog(round: Round) {
   claim every pass in round.traffic.passing { pass.needed_gap() <= round.route.visibility * meter }
 }
 
-pub fn Round.new(day: Day) -> Round {
-  route = day.route()
+pub fn Round.new(day: Day) -> Round { begin(:weekday(day), day.route()) }
+
+// The same round, back at the start line.
+pub fn Round.afresh(self) -> Round {
+  claim result.shift == @shift and result.route == @route and result.traffic.now == 0
+
+  begin(@shift, @route)
+}
+
+fn begin(shift: Shift, take route: Route) -> Round {
+  proved require is_playable(route, route.meters()) and route.limits == shift.limits()
+  proved require if shift is :weekday(day) { route == day.route() }
+
   lane = Lane(route.stretches + [:straight(run_out)], route.visibility)
   oncoming = route.oncoming.map(meters => Oncoming { start: meters * meter })
-  Round { day, route, traffic: Traffic(lane, oncoming, start_line) }
+  Round { shift, route, traffic: Traffic(lane, oncoming, start_line) }
 }
 
 pub fn Round.finish_line(self) -> Int { (@traffic.lane.meters() - run_out) * meter }
@@ -115,9 +129,7 @@ pub fn Round.stars(self) -> Stars {
 // What goes in the logbook.
 pub fn Round.score(self) -> Score? {
   claim (result is not none) == (@outcome() == :on_time)
-  claim if result is some(score) {
-    score.honks == @honks() and score.is_possible_on(:weekday(@day))
-  }
+  claim if result is some(score) { score.honks == @honks() and score.is_possible_on(@shift) }
 
   if @outcome() != :on_time { return none }
   Score { honks: @honks(), seconds_left: @seconds_left() }

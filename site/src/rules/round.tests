@@ -137,3 +137,9 @@ test "however the button has been pressed, Spare is what the report then gives" 
 
   expect_steady_spare(edit round, round.spare())
 }
+
+test "a round that's started afresh plays as a new one does" {
+  day = each(Day.all)
+  again = Round(day).played(round => round.traffic.now % 200 < 50).afresh()
+  expect again.played(_ => false).events == Round(day).played(_ => false).events
+}

@@ -35,6 +35,9 @@ pub data Limits {
   two_star_honks: Int,
 }
 
+// The depot is this far along.
+pub fn Route.meters(self) -> Int { @stretches.sum(stretch => stretch.meters()) }
+
 pub fn Route.is_foggy(self) -> Bool { @visibility < clear_visibility }
 
 pub type Stars = Int where 0 <= it <= 3

@@ -4,7 +4,7 @@ import ../rules/week { Day }
 import ./stars { StarRow }
 
 pub view Menu() {
-  live chosen = game.round.day
+  live chosen = game.round.shift
 
   <section class="panel">
     <h1><small>"The "</small>"Garbage Truck Parade"</h1>
@@ -27,8 +27,8 @@ pub view Menu() {
         <button
           class="plain"
           aria-label={day.label}
-          aria-pressed={day == @chosen}
-          on.click={game.show_menu(day)}
+          aria-pressed={@chosen == :weekday(day)}
+          on.click={game.choose(day)}
         >
           <b>{day.label.first_bytes(3)}</b>
           <StarRow stars={game.logbook.stars(:weekday(day))}/>
@@ -36,14 +36,12 @@ pub view Menu() {
       }
     </div>
     <div>
-      <p id="blurb"><b>"{@chosen.place}. "</b>{@chosen.blurb}</p>
+      <p id="blurb"><b>"{@chosen.place()}. "</b>{@chosen.blurb()}</p>
       <p id="target" class="muted">
-        "Three stars for {@chosen.route().limits.three_star_honks} honks or fewer."
-        if game.logbook.best(:weekday(@chosen)) is some(best) { " Your best is {best.honks}." }
+        "Three stars for {@chosen.limits().three_star_honks} honks or fewer."
+        if game.logbook.best(@chosen) is some(best) { " Your best is {best.honks}." }
       </p>
     </div>
-    <button class="big" autofocus on.click={game.start(@chosen)}>
-      "Start {@chosen.label}'s round"
-    </button>
+    <button class="big" autofocus on.click={game.start()}>"Start {@chosen.label()}'s round"</button>
   </section>
 }

@@ -19,8 +19,8 @@ pub view Paused() {
       <shortcuts.Sheet commands={input.commands}/>
     </details>
     <footer>
-      <button class="ghost" on.click={game.show_menu(game.round.day)}>"Menu"</button>
-      <button on.click={game.start(game.round.day)}>"Start again"</button>
+      <button class="ghost" on.click={game.back_to_menu()}>"Menu"</button>
+      <button on.click={game.start()}>"Start again"</button>
       <button class="primary" autofocus on.click={game.resume()}>"Carry on"</button>
     </footer>
   </dialog.Dialog>

@@ -8,14 +8,14 @@ import ../rules/round { Round }
 import ./stars { StarRow }
 
 pub view Report() {
-  live day = game.round.day
+  live shift = game.round.shift
 
   <dialog.AlertDialog
     class="report"
     aria-label={
-      if game.is_foreman_driving { "The foreman's report" } else { "{@day.label}'s report" }
+      if game.is_foreman_driving { "The foreman's report" } else { "{@shift.label()}'s report" }
     }
-    on.close={game.show_menu(@day)}
+    on.close={game.back_to_menu()}
     on.keydown={input.ignore_repeat(event)}
   >
     <div class="rating"><StarRow stars={game.round.stars()}/></div>
@@ -35,17 +35,15 @@ pub view Report() {
       <small class="muted">"The badges show who honked, and how often."</small>
     }
     <footer>
-      <button class="ghost" on.click={game.show_menu(@day)}>"Menu"</button>
+      <button class="ghost" on.click={game.back_to_menu()}>"Menu"</button>
       if game.round.stars() < 3 { <button on.click={game.show_me()}>"Show me"</button> }
-      if game.round.stars() > 0 and @day.next() is some(next) {
-        <button class.primary={game.is_foreman_driving} on.click={game.start(@day)}>
-          "Try again"
-        </button>
-        <button class.primary={not game.is_foreman_driving} on.click={game.show_menu(next)}>
+      if game.round.stars() > 0 and @shift is :weekday(day) and day.next() is some(next) {
+        <button class.primary={game.is_foreman_driving} on.click={game.start()}>"Try again"</button>
+        <button class.primary={not game.is_foreman_driving} on.click={game.choose(next)}>
           "On to {next.label}"
         </button>
       } else {
-        <button class="primary" on.click={game.start(@day)}>"Try again"</button>
+        <button class="primary" on.click={game.start()}>"Try again"</button>
       }
     </footer>
   </dialog.AlertDialog>

@@ -13,8 +13,8 @@ pub view Scoreboard() {
 
   <header>
     <hgroup class="panel">
-      <h1>{game.round.day.label}</h1>
-      <p>{game.round.day.place}</p>
+      <h1>{game.round.shift.label()}</h1>
+      <p>{game.round.shift.place()}</p>
     </hgroup>
     <div class="panel board">
       <dl>
