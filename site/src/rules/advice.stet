@@ -98,6 +98,21 @@ fn is_good_spot(lane: Lane, driver: Car, truck_nose: Int) -> Bool {
   lane.sight(truck_nose - truck_length - standing_gap) >= wanted_gap(driver)
 }
 
+pub fn calm_gap(kind: Kind) -> Int { wanted_gap(Car { number: 0, kind, nose: 0 }) }
+
+// Whether the truck could park between these two meters where a calm driver would see enough.
+pub fn has_calm_view(lane: Lane, kind: Kind, from: Int, to: Int) -> Bool {
+  claim result == any spot in from..to {
+    lane.sight(spot * meter - truck_length - standing_gap) >= calm_gap(kind)
+  }
+
+  for spot in from..to {
+    if is_good_spot(lane, Car { number: 0, kind, nose: 0 }, spot * meter) { return true }
+  }
+
+  false
+}
+
 spec fn is_all_good(lane: Lane, driver: Car, first: Int, last: Int) -> Bool {
   every nose: Int {
     if first * meter <= nose <= last * meter { is_good_spot(lane, driver, nose) }

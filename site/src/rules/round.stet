@@ -13,6 +13,7 @@ import ./traffic { Traffic }
 import ./truck { Drive, Truck, cruising_speed }
 import ./units { meter, second }
 import ./week { Day, Route, Stars }
+import ./weekend { LaneNumber, brief_for }
 
 pub const start_line = 70 * meter
 
@@ -84,6 +85,34 @@ pub proof fn nobody_passes_into_the_fog(round: Round) {
 }
 
 pub fn Round.new(day: Day) -> Round { begin(:weekday(day), day.route()) }
+
+// This is none if the route's bins or arrivals are out of order, or off the road that's driven.
+pub fn Round.on_lane(number: LaneNumber, take route: Route) -> Round? {
+  proved require route.limits == brief_for(number).limits
+
+  depot = route.meters()
+  if not are_in_order(route.bins, depot - arm_setback / meter) { return none }
+  if not are_in_order(route.arrivals.map(arrival => arrival.at), depot) { return none }
+  begin(:weekend(number), route)
+}
+
+fn are_in_order(spots: [Int], end: Int) -> Bool {
+  claim if result {
+    every index, spot in spots {
+      start_line <= spot * meter
+        and spot < end
+        and every earlier in 0..index { spots[earlier] < spot }
+    }
+  }
+
+  for index, spot in spots {
+    if spot * meter < start_line or spot >= end or spots[..index].any(earlier => earlier >= spot) {
+      return false
+    }
+  }
+
+  true
+}
 
 // The same round, back at the start line.
 pub fn Round.afresh(self) -> Round {

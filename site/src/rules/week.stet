@@ -15,7 +15,7 @@ pub fn Day.next(self) -> Day? { Day.all.get(Int(self) + 1) }
 // These vehicles turn into the lane when the truck has got this far.
 pub data Arrival { at: Int, kinds: List<Kind> }
 
-const clear_visibility = 120
+pub const clear_visibility = 120
 
 pub data Route {
   stretches: List<Stretch>,

@@ -29,11 +29,13 @@ pub fn brief_for(number: LaneNumber) -> Brief {
   bins = min(12, rng.between(8, 10) + size)
   vehicles = min(16, rng.between(8, 11) + 2 * size + if troubles.has(:wedding) { 2 } else { 0 })
 
+  // On some lanes there's time to stop for everyone, and on others the player has to choose.
+  slack_seconds = rng.between(5, 12)
   driving_seconds = meters / 7 + bins
-  stopping_seconds = meters / 45 + vehicles + 3 + troubles.sum(trouble => trouble.extra_seconds)
+  stopping_seconds = meters / 45 + vehicles + troubles.sum(trouble => trouble.extra_seconds)
   three_star_honks = rng.between(4, 8)
   limits = Limits {
-    seconds: driving_seconds + stopping_seconds,
+    seconds: driving_seconds + stopping_seconds + slack_seconds,
     three_star_honks,
     two_star_honks: three_star_honks + 14,
   }
