@@ -7,7 +7,7 @@ import ../rules/round { Round }
 import ../rules/shift { Shift }
 import ../rules/units { meter, to_meters }
 import ../rules/weekend { brief_for }
-import ./road { strip }
+import ./road { overrun, strip }
 
 const field_size = 34.0
 
@@ -34,17 +34,40 @@ pub fn Field.spot(self, across: F64, down: F64) -> Point {
   @corners[0].toward(@corners[1], across).toward(@corners[3].toward(@corners[2], across), down)
 }
 
-type Planner { rng: Rng, road: List<Point>, landmarks: List<Prop> = [], props: List<Prop> = [] }
+type Planner {
+  rng: Rng,
+  road: List<Point>,
+  // The grid of fields has this many posts each way.
+  columns: Int,
+  rows: Int,
+  landmarks: List<Prop> = [],
+  props: List<Prop> = [],
+}
+
+fn Planner.new(shift: Shift, lane: Lane) -> Planner {
+  match shift {
+    :weekday(day) => {
+      road = strip(lane, -60.0, F64(lane.meters()), 0.0)
+      Planner { rng: random.new(Int(day) + 11), road, columns: 25, rows: 12 }
+    }
+    // A weekend lane can be longer than any day's, and wander farther north or south.
+    :weekend(number) => {
+      road = strip(lane, -overrun, F64(lane.meters()) + overrun, 0.0)
+      columns = fields_to_cover(road.map(spot => spot.x)) + 3
+      rows = 2 * (fields_to_cover(road.map(spot => spot.y.abs())) + 5)
+      Planner { rng: random.stream(number, 2), road, columns, rows }
+    }
+  }
+}
+
+fn fields_to_cover(distances: [F64]) -> Int {
+  farthest = distances.max() else panic("a road has two ends")
+  (farthest / field_size).ceil().to_int_clamped()
+}
 
 pub fn countryside_for(round: Round) -> Countryside {
   lane = round.traffic.lane
-  road = strip(lane, -60.0, F64(lane.meters()), 0.0)
-  seed = match round.shift {
-    :weekday(day) => Int(day) + 11
-    :weekend(number) => number + 1000
-  }
-
-  var planner = Planner { rng: random.new(seed), road }
+  var planner = Planner(round.shift, lane)
   planner.build_village(round)
   fields = planner.survey_fields()
   for field in fields { planner.dig_pond(field) }
@@ -82,7 +105,7 @@ fn has_church(shift: Shift) -> Bool {
 
 // The fields are a grid whose corners have been nudged.
 fn Planner.survey_fields(edit self) -> List<Field> {
-  (columns, rows) = (25, 12)
+  (columns, rows) = (@columns, @rows)
   posts = List.filled_by(columns * rows, i => Point {
     x: (F64(i % columns - 2) + 0.5 * @rng.float()) * field_size,
     y: (F64(i / columns - rows / 2) + 0.5 * @rng.float()) * field_size,

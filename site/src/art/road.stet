@@ -8,6 +8,9 @@ import ./palette { Palette }
 pub const lane_offset = 1.5
 pub const shoulder_offset = 3.9
 
+// The road is drawn for this many meters beyond each end of the lane.
+pub const overrun = 120.0
+
 // A line that runs beside the middle of the road, between two distances along it.
 pub fn strip(lane: Lane, from: F64, to: F64, right: F64) -> List<Point> {
   steps = ((to - from) / 1.5).ceil().to_int_clamped(1, 2000)
@@ -18,7 +21,7 @@ pub fn strip(lane: Lane, from: F64, to: F64, right: F64) -> List<Point> {
 }
 
 pub fn draw_road(pen: Pen, lane: Lane, palette: Palette) {
-  (from, to) = (-120.0, F64(lane.meters()) + 120.0)
+  (from, to) = (-overrun, F64(lane.meters()) + overrun)
   middle = strip(lane, from, to, 0.0)
   line(pen, palette.verge, 2.0 * hedge_offset + 2.0, middle)
   line(pen, "#d9c9a0", 1.9, strip(lane, from, to, shoulder_offset))
