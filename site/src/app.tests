@@ -1,7 +1,7 @@
 import test_tabs { BoundingBox, BrowserTab, TestColor, css, wait }
 import ./art/camera { follow }
 import ./art/effects { shout_spot }
-import ./helpers { figure, open_menu, start_day, start_monday }
+import ./helpers { figure, open_menu, start_day, start_lane, start_monday, wait_for_report }
 import ./rules/round { Round }
 import ./rules/week { Day }
 
@@ -217,5 +217,44 @@ test "a report with a new best and four buttons fits a phone" {
   for (width, height) in phones {
     tab.resize(width, height)
     expect_card_fits(tab, "dialog", screen_box(width, height))
+  }
+}
+
+test "the weekend's card fits phones and laptops, with its longest words or a mistyped number" {
+  set_time_limit(240s)
+  tab = open_menu()
+  tab.store(:local, "logbook", `{"scores":{"lane-734":{"honks":100,"seconds_left":9}}}`)
+  tab.click("Weekend")
+  for typed in ["734", "abc"] {
+    tab.type("Lane", typed)
+    for (width, height) in phones[..] + [(320, 640), (1280, 620), (1280, 700), (1280, 770)] {
+      tab.resize(width, height)
+      expect_card_fits(tab, "section", screen_box(width, height))
+      expect not tab.overflows_horizontally(css(".picker"))
+    }
+  }
+}
+
+test "the busiest lane, its report and the foreman's drive fit a phone" {
+  set_time_limit(10m)
+  tab = open_menu()
+  tab.store(:local, "logbook", `{"scores":{"lane-757":{"honks":900,"seconds_left":9}}}`)
+  start_lane(tab, 757)
+  for button in ["Show me", "Menu"] {
+    while figure(tab, "bins") != "12/12" { wait(1s) }
+    for (width, height) in phones[..] + [(401, 700), (641, 360), (801, 600)] {
+      expect_panels_fit(tab, width, height)
+      expect figure(tab, "following") == "0"
+        or tab.bounding_boxes(css("#faces svg")).all(face => face.width > 17.0)
+    }
+
+    wait_for_report(tab)
+    expect figure(tab, "tally").starts_with("16 joined")
+    for (width, height) in phones {
+      tab.resize(width, height)
+      expect_card_fits(tab, "dialog", screen_box(width, height))
+    }
+
+    tab.click(button)
   }
 }

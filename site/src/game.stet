@@ -2,10 +2,11 @@
 import storage
 import ./rules/advice { should_yield }
 import ./rules/foreman { Plan, plan_for }
+import ./rules/inspection { round_for }
 import ./rules/logbook { Logbook, Score, read_logbook }
 import ./rules/round { Round }
+import ./rules/shift { Shift }
 import ./rules/units { meter, second }
-import ./rules/week { Day }
 import ./sound
 
 // A stalled tab gets no frames, and mustn't make up for all of them at once.
@@ -41,7 +42,7 @@ fn demonstration(take shown: Round) -> Round {
   shown
 }
 
-pub fn choose(day: Day) { show_menu(Round(day)) }
+pub fn choose(shift: Shift) { show_menu(round_for(shift)) }
 
 pub fn back_to_menu() { show_menu(@round.afresh()) }
 

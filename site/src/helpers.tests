@@ -1,4 +1,4 @@
-import test_tabs { BrowserTab, css, open_blank_tab }
+import test_tabs { BrowserTab, css, open_blank_tab, wait }
 
 // A small window and few frames keep the tests quick.
 pub fn open_menu() -> BrowserTab {
@@ -20,6 +20,16 @@ pub fn start_day(day: Str) -> BrowserTab {
   tab.click(day)
   tab.click("Start {day}'s round")
   tab
+}
+
+pub fn start_lane(tab: BrowserTab, number: Int) {
+  tab.click("Weekend")
+  tab.type("Lane", "{number}")
+  tab.click("Start lane {number}")
+}
+
+pub fn wait_for_report(tab: BrowserTab) {
+  while tab.count(css("#verdict")) == 0 { wait(5s) }
 }
 
 pub fn figure(tab: BrowserTab, id: Str) -> Text { tab.texts(css("#{id}")).join("|") }

@@ -76,6 +76,14 @@ pub fn Logbook.next_lane(self) -> LaneNumber {
   1
 }
 
+// Where a starred report leads.
+pub fn Logbook.shift_after(self, shift: Shift) -> Shift? {
+  match shift {
+    :weekday(day) => if day.next() is some(next) { :weekday(next) } else { :weekend(@next_lane()) }
+    :weekend(number) => :weekend(try LaneNumber.of(number + 1))
+  }
+}
+
 pub fn Logbook.enter(edit self, shift: Shift, score: Score) {
   proved require score.is_possible_on(shift)
 

@@ -4,6 +4,10 @@ import ./weekend { LaneNumber, brief_for, place_of }
 
 pub type Shift = weekday(Day) | weekend(LaneNumber)
 
+pub fn Shift.lane_number(self) -> LaneNumber? {
+  if self is :weekend(number) { number } else { none }
+}
+
 pub fn Shift.label(self) -> Text {
   match self {
     :weekday(day) => day.label

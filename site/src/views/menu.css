@@ -36,8 +36,17 @@ h1 small { display: block; color: var(--primary-text); font-size: 0.5em; font-we
 }
 .week button:hover { border-color: var(--ink) }
 .week button[aria-pressed="true"] { border-color: var(--ink); background: #dff0c2 }
+.week .weekend { grid-column: 1 / -1; align-content: center; padding-block: 6px }
+
+.picker { display: flex; align-items: center; gap: 8px }
+.picker label { margin: 0; font-weight: 700 }
+.picker input { width: 3.6rem; font-size: 1rem; text-align: center; -webkit-user-select: text; user-select: text }
+.picker button { margin-inline-start: auto }
 
 #blurb b { display: block }
+
+/* The card keeps its height from lane to lane, so that the field and the buttons stay put. */
+.picking .about { min-height: 4lh }
 
 @media (orientation: portrait) {
   section { inset: auto 0 var(--edge); margin-inline: auto; translate: none }
@@ -50,9 +59,24 @@ h1 small { display: block; color: var(--primary-text); font-size: 0.5em; font-we
   .how { gap: 6px }
 }
 
+/* The lane's controls need the room, and the instructions are still on each day's card. */
+@media (max-height: 600px), (max-height: 760px) and (min-width: 641px) {
+  .picking .how { display: none }
+}
+
+@media (max-width: 380px) {
+  .picking .about { min-height: 5lh }
+}
+
+@media (max-height: 680px) and (min-width: 420px) {
+  .week { grid-template-columns: repeat(5, 1fr) auto; gap: 4px }
+  .week .weekend { grid-column: auto; padding-inline: 4px }
+}
+
 @media (max-height: 480px) {
   section { right: var(--edge); gap: 6px; width: 25.5rem; padding-block: 8px }
   #blurb b { display: inline }
+  .picking .about { min-height: 3lh }
   h1 { font-size: 1.2rem }
   button.big { height: 42px; font-size: 1rem }
 }

@@ -5,6 +5,7 @@ import ../art/parade { draw_parade }
 import ../game
 import ../input
 import ../rules/round { Round }
+import ../rules/shift { Shift }
 import ./stars { StarRow }
 
 pub view Report() {
@@ -37,16 +38,24 @@ pub view Report() {
     <footer>
       <button class="ghost" on.click={game.back_to_menu()}>"Menu"</button>
       if game.round.stars() < 3 { <button on.click={game.show_me()}>"Show me"</button> }
-      if game.round.stars() > 0 and @shift is :weekday(day) and day.next() is some(next) {
+      if game.round.stars() > 0 and game.logbook.shift_after(@shift) is some(next) {
         <button class.primary={game.is_foreman_driving} on.click={game.start()}>"Try again"</button>
         <button class.primary={not game.is_foreman_driving} on.click={game.choose(next)}>
-          "On to {next.label}"
+          "On to {name_after(@shift, next)}"
         </button>
       } else {
         <button class="primary" on.click={game.start()}>"Try again"</button>
       }
     </footer>
   </dialog.AlertDialog>
+}
+
+fn name_after(shift: Shift, next: Shift) -> Text {
+  match next {
+    :weekday(day) => day.label
+    :weekend(_) if shift is :weekday(_) => "the weekend"
+    :weekend(number) => "lane {number}"
+  }
 }
 
 fn keep_painted(canvas: HTMLCanvasElement) {
