@@ -1,5 +1,7 @@
 import ../rules/advice { should_yield }
+import ../rules/inspection { round_for }
 import ../rules/round { Round }
+import ../rules/shift { Shift }
 import ../rules/week { Day }
 import ./cars { width_of }
 import ./garbage_truck { truck_width }
@@ -46,9 +48,9 @@ test "no two vehicles are drawn touching when the truck yields sensibly" {
   }
 }
 
-test "nor however the button is pressed" (day: Day, spells: [u8; 14]) {
+test "nor however the button is pressed" (shift: Shift, spells: [u8; 14]) {
   set_time_limit(120s)
-  var round = Round(day)
+  var round = round_for(shift)
   for index, ticks in spells {
     is_holding = index % 2 == 1
     for _ in 0..Int(ticks) * if is_holding { 1 } else { 2 } {

@@ -1,5 +1,7 @@
+import ./inspection { round_for }
 import ./oncoming { Oncoming }
 import ./round { Round }
+import ./shift { Shift }
 import ./units { second }
 import ./week { Day }
 
@@ -98,8 +100,8 @@ fn expect_true_advice(traffic: Traffic) {
 
 // The truck first drives for long enough to gather a procession. Then each of `spells` is a number
 // of ticks, for which the button is in turn held and let go.
-fn check_advice(day: Day, head_start: Int, spells: [u8]) {
-  var round = Round(day)
+fn check_advice(shift: Shift, head_start: Int, spells: [u8]) {
+  var round = round_for(shift)
   for _ in 0..head_start { round.step(false) }
   for index, ticks in spells {
     for _ in 0..Int(ticks) {
@@ -110,16 +112,16 @@ fn check_advice(day: Day, head_start: Int, spells: [u8]) {
 }
 
 test "in a procession, the advice says what the first driver does, and why" (
-  day: Day,
+  shift: Shift,
   head_start: u8,
   spells: [u8; 6],
 ) {
   set_time_limit(120s)
-  check_advice(day, 7 * Int(head_start), spells)
+  check_advice(shift, 7 * Int(head_start), spells)
 }
 
 test "it does so all through the wedding party's passes" {
-  check_advice(:friday, each(1451, 1502), [250, 0, 250])
+  check_advice(:weekday(:friday), each(1451, 1502), [250, 0, 250])
 }
 
 test "it does so all through a round with no stops" {

@@ -1,3 +1,5 @@
+import ./inspection { round_for }
+
 test "a truck that never yields empties every bin in time, and earns one star" {
   round = Round(each(Day.all)).played(_ => false)
   expect round.outcome() == :on_time and round.stars() == 1
@@ -29,11 +31,11 @@ fn order_on_road(traffic: Traffic) -> List<Int> {
 
 // Each of `spells` is a number of ticks, for which the button is in turn let go and held.
 test "however the button is pressed, only a completed pass changes the order" (
-  day: Day,
+  shift: Shift,
   spells: [u8; 12],
 ) {
   set_time_limit(120s)
-  var round = Round(day)
+  var round = round_for(shift)
   for index, ticks in spells {
     for _ in 0..Int(ticks) {
       joined = round.traffic.joined
@@ -124,12 +126,12 @@ test "Spare allows for the drivers that the truck has to wait for" {
 }
 
 test "however the button has been pressed, Spare is what the report then gives" (
-  day: Day,
+  shift: Shift,
   head_start: u8,
   spells: [u8; 5],
 ) {
   set_time_limit(120s)
-  var round = Round(day)
+  var round = round_for(shift)
   for _ in 0..5 * Int(head_start) { round.step(false) }
   for index, ticks in spells {
     for _ in 0..Int(ticks) { round.step(index % 2 == 0) }
