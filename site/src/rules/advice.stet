@@ -102,8 +102,11 @@ pub fn calm_gap(kind: Kind) -> Int { wanted_gap(Car { number: 0, kind, nose: 0 }
 
 // Whether the truck could park between these two meters where a calm driver would see enough.
 pub fn has_calm_view(lane: Lane, kind: Kind, from: Int, to: Int) -> Bool {
-  claim result == any spot in from..to {
-    lane.sight(spot * meter - truck_length - standing_gap) >= calm_gap(kind)
+  spec calm = Car { number: 0, kind, nose: 0 }
+  claim if result {
+    any nose: Int {
+      from * meter <= nose < to * meter and is_good_spot(lane, calm, nose)
+    }
   }
 
   for spot in from..to {

@@ -57,6 +57,8 @@ pub fn Logbook.best(self, shift: Shift) -> Score? {
 }
 
 pub fn Logbook.stars(self, shift: Shift) -> Int {
+  claim (result > 0) == (@best(shift) is not none)
+
   best = @best(shift) else return 0
   shift.limits().stars_for(best.honks)
 }

@@ -38,7 +38,7 @@ pub type Round {
   claim if @shift is :weekday(day) { @route == day.route() }
   claim @route.limits == @shift.limits()
   claim is_playable(@route, @traffic.lane.meters() - run_out)
-  claim @traffic.lane.meters() == @route.meters() + run_out
+  claim @traffic.lane.meters() == depot_of(@route) + run_out
   claim @traffic.lane.visibility == @route.visibility
   claim 0 <= @traffic.now <= @route.limits.seconds * second
 
@@ -58,6 +58,8 @@ pub type Round {
     }
   }
   claim @traffic.joined == @route.arrivals[..@arrivals_made].sum(arrival => arrival.kinds.size)
+
+spec fn depot_of(route: Route) -> Int { route.stretches.sum(stretch => stretch.meters()) }
 
 // A tick deals with one bin and one arrival at most, so each has to be farther on than the last,
 // and lie between the start and the depot.
@@ -84,7 +86,13 @@ pub proof fn nobody_passes_into_the_fog(round: Round) {
   claim every pass in round.traffic.passing { pass.needed_gap() <= round.route.visibility * meter }
 }
 
-pub fn Round.new(day: Day) -> Round { begin(:weekday(day), day.route()) }
+pub fn Round.new(day: Day) -> Round {
+  route = day.route()
+
+  // The prover is slow to add up each day's stretches unless it knows the answer.
+  prove depot_of(route) == [566, 635, 605, 591, 689][Int(day)]
+  begin(:weekday(day), route)
+}
 
 // This is none if the route's bins or arrivals are out of order, or off the road that's driven.
 pub fn Round.on_lane(number: LaneNumber, take route: Route) -> Round? {
@@ -122,7 +130,7 @@ pub fn Round.afresh(self) -> Round {
 }
 
 fn begin(shift: Shift, take route: Route) -> Round {
-  proved require is_playable(route, route.meters()) and route.limits == shift.limits()
+  proved require is_playable(route, depot_of(route)) and route.limits == shift.limits()
   proved require if shift is :weekday(day) { route == day.route() }
 
   lane = Lane(route.stretches + [:straight(run_out)], route.visibility)
