@@ -10,7 +10,7 @@ pub view Cab() {
 
   <footer>
     <p id="mirror" class="panel" class.clear={@is_clear}>
-      {mirror_text(game.round.traffic, game.is_holding)}
+      {mirror_text(game.round.traffic, game.is_holding, is_foremans: game.is_foreman_driving)}
     </p>
     <button
       id="hold"
@@ -39,7 +39,7 @@ pub view Cab() {
   </footer>
 }
 
-fn mirror_text(traffic: Traffic, is_holding: Bool) -> Text {
+fn mirror_text(traffic: Traffic, is_holding: Bool, is_foremans: Bool = false) -> Text {
   claim if not traffic.queue.is_empty() { not result.starts_with("Nobody") }
 
   if traffic.is_truck_held() and not is_holding {
@@ -47,7 +47,11 @@ fn mirror_text(traffic: Traffic, is_holding: Bool) -> Text {
   }
 
   if outlook(traffic) is some(view) { return "{view.driver.kind.label} {describe(view)}." }
-  if is_holding { "Nobody is waiting, so let go." } else { "Nobody is waiting." }
+  if is_holding and not is_foremans {
+    "Nobody is waiting, so let go."
+  } else {
+    "Nobody is waiting."
+  }
 }
 
 fn describe(view: Outlook) -> Text {

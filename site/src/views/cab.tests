@@ -20,6 +20,7 @@ test "the mirror says when to let go, and why the truck hasn't moved" {
   var traffic = commuter_waiting(90)
   traffic.start_pass(true)
   expect mirror_text(traffic, true) == "Nobody is waiting, so let go."
+  expect mirror_text(traffic, true, is_foremans: true) == "Nobody is waiting."
   expect mirror_text(traffic, false) == "You'll pull out as soon as they're past."
 }
 
