@@ -42,13 +42,13 @@ Weekend is open from the start. It offers the lowest lane without a star, or lan
 
 ## The rules, and how they're checked
 
-These are **proved** for any use of the button, as long as no number overflows. The claims are in `site/src/rules/`, mostly on `Traffic`, on `Round`, and on `Round.step`, which is all that the page calls to play.
+These are **proved** on every day and lane, for any use of the button, as long as no number overflows. The claims are in `site/src/rules/`, mostly on `Traffic`, on `Round`, and on `Round.step`, which is all that the page calls to play.
 
 | Proved | Where the proof stops |
 |-|-|
 | **A driver starts passing only when the visible gap is long enough for that vehicle.** The gap ends at the limit of their sight, or at the nearest oncoming car. It has to hold the whole pass, and the road that an oncoming car would cover meanwhile. So a passing car never meets an oncoming one. Unless the truck is parked, the pass allows for it driving flat out. | That drivers do go when there's room is only tested. |
 | Holding the button slows the truck and takes it toward the shoulder. Letting go drives it back, except that a parked truck waits for someone who is passing it. | How quickly it does so, and turning keys and fingers into the button, are only tested. |
-| Sight, reckoned from the last whole meter, ends in the day's fog, at the end of the lane, or where the road's bearing first leaves the space between the hedges, and no sooner. | The trigonometry that lays out the lane and takes those bearings is only tested, against straight lines on all five lanes. |
+| Sight, reckoned from the last whole meter, ends in the day's fog, at the end of the lane, or where the road's bearing first leaves the space between the hedges, and no sooner. | The trigonometry that lays out the lane and takes those bearings is only tested, against straight lines on the five days' roads. |
 | A calm driver passes only a truck that's parked with the button held, and with their margin to spare. The truck then waits for them. | The margin is proved to start at 10 m and to run out with their patience. Its size in between is only tested. |
 | **Cars change order only by completing a pass.** A car leaves the queue only by pulling out, and gets past only on the tick that its pass ends. Vehicles that stay in the truck's lane never overlap or change places. No passing car runs into another, or is passed on the inside by a car that joined after it. | Distances are along the lane. The report's followers are proved to be in the order they joined, and the rest of its portrait is only tested. That no two vehicles are drawn touching as they swing out and back is only tested. |
 | **Every car that joins is counted exactly once,** as past or as still following. | The figures on the page are only tested. |
@@ -57,22 +57,33 @@ These are **proved** for any use of the button, as long as no number overflows. 
 | Drivers join calm, and lose a tick of patience for each tick spent crawling. One who is held up honks as their patience runs out, and then every four seconds, and each honk counts once. Behind a parked truck, nobody honks or loses patience. | How much patience each kind has, and the speed that counts as crawling, are taken from the code. |
 | With the truck parked, the advice is green just when holding the button would have the first driver pull out on that tick. While it moves, green needs enough view from where it would stop. The mirror never says that nobody is waiting while a car is in the queue. | While the truck moves, that the driver then goes is only tested, and someone farther back may pull out first. The forecast assumes a standing start, so a driver who is still rolling may go on amber. The mirror's reasons, its rounding and the colors are only tested. |
 | Wherever the truck stops in a green stretch, a driver standing right behind it has the view that the advice says they want. | That this is what they really want, and that they get past in the end, is only tested, alone and in a procession. |
-| A round earns stars and a score just when it's finished in time, and stops changing once it's over. A day's best is never negative, and is never replaced by a noisier round, or by a slower one that's as noisy. | The number of stars, and saving in the browser, are only tested. |
+| A round earns stars and a score just when it's finished in time, and stops changing once it's over. A best is never negative, and is never replaced by a noisier round, by a slower one that's as noisy, or by a round on another day or lane. | The number of stars, saving in the browser and reading around a damaged entry are only tested. |
+| **Spare tells the truth.** It never changes while the button stays up, and when the round ends it's the score's seconds to spare, or "Late" if the depot has closed. | The figure on the scoreboard is only tested. |
+| Weekend offers the lowest lane without a star, or lane 1 if all have one. | That the menu then shows that lane is only tested. |
+| The presses and releases in the foreman's plan are at least half a second apart. | That the page works the button by that plan is only tested. |
+| No lane allows more than 10 honks for three stars. | The rest of a lane's figures are tested, on all 999. |
+
+**That every lane can be won with three stars** is checked each time that one opens. The game drafts roads from the number until the foreman has driven one for three stars, with two seconds or more to spare, and every vehicle has its view. The proofs say that no lane skips those checks. That the drafting ends is tested, by opening all 999.
 
 These are also **only tested**:
 
-- Three stars can be won on every day.
+- On every day and all 999 lanes, a player who copies the foreman gets just his result, and never stopping earns one star.
+- All 999 lanes are the right size, have the troubles on their cards, and keep clear of themselves and their scenery. Stopping at every green fails on at least 30 of the first 100.
+- Each number gives the road, traffic and limits that it always has. A change to the drafts, the foreman or the rules of driving may pick other lanes for saved bests, so a checksum guards them.
+- The foreman ignores the player's holding, and saves nothing.
+- The row of faces.
 - The page's clock, its controls and some of its pixels. A key that's held as a card opens doesn't close it.
 - No panel covers another from 321 to 961 pixels wide, and on nine screens a honk is always placed where it shows.
-- The menu, the controls, the pause card and one report fit five sizes of phone, down to 320 by 568 either way up, with nothing cut off by its card.
+- The menu, the weekend's card, the controls, 16 faces, the pause card and three reports fit five sizes of phone, down to 320 by 568 either way up, with nothing cut off by its card. On a short screen, the weekend's card leaves out the instructions.
 
 That a pass fits the gap, needs no sudden stop and keeps clear of other cars is checked on every call: a driver plans the pass, and stays put if it fails. The proofs say that no pass skips those checks, and what follows from them. Overflow and indexes that aren't proved safe are checked as the game runs.
 
-Nothing checks how the sounds sound. The look of the scenery, speech bubbles, confetti and fog was checked by eye.
+No test times a lane's opening. Measured by hand in Chromium on a four-core machine, the slowest of the 999 took 0.45 seconds to show, and a typical one 0.18. Nothing checks how the sounds sound. The look of the scenery, speech bubbles, confetti and fog was checked by eye.
 
 ## The code
 
 - `site/src/rules/` is the game, with no vars or views. Its `order.stet` never runs, and only spells out what a tick may do to the order of the cars.
+- For a weekend lane, `weekend.stet` sets its size and limits from the number, `draft.stet` sketches roads to fit, and `inspection.stet` keeps the first fair one. `foreman.stet` plans a winning drive, and `homeward.stet` works out Spare.
 - `site/src/art/` draws the canvas, and `site/src/views/` is the markup over it.
 - `game.stet` holds the state, `input.stet` reads keys and pointers, and `sound.stet` makes the noise.
 
