@@ -10,13 +10,24 @@ It's written in Stet, whose pages are experimental. It has only been tried in Ch
 
 ## How to play
 
-**Hold** Space, the down arrow, the big button or the picture to tuck onto the shoulder, and let go to rejoin. During a round, Escape pauses, R starts again and M mutes. Pausing or starting again lets go of the button.
+**Hold** Space, the down arrow, the big button or the picture to tuck onto the shoulder, and let go to rejoin. During a round, W waves, Escape pauses, R starts again and M mutes. Pausing or starting again lets go of the button.
 
 - The **beam** is the empty road that the first driver can see, and the **pin** is how much they want before they'll pass a parked truck. The beam is green when stopping now would let them go, and otherwise the **mirror**, by the button, says what's stopping them.
 - The shoulder is **green** where stopping your cab would give that driver enough view, unless something is coming. Stop near its start, since those behind may need more. The last few meters before the depot are never painted.
 - A **face** shows each driver's patience. The scoreboard has a row of them, one for each car that's still following, with the front one on the left.
 - **Spare** is the seconds to spare that the report would give if you let go now and never held again. It says "Late" if that would miss the depot, and the round goes on.
 - **Show me,** on a report with fewer than three stars, has the foreman drive that round for three. He uses only the button, never changes it twice within half a second, and finishes with at least two seconds to spare. You can pause him but not hold for him, starting again begins your own round, and his report saves nothing.
+
+## Waving them on
+
+A calm driver may sit behind the parked truck for good, holding out for a few more meters. **Wave** with W, or with "Wave on" by the mirror, which a second finger can tap while the first keeps holding. Waving never lets go of the hold.
+
+- A wave counts while the truck is parked with the button held and someone is in the queue. An arm then shows at the cab's window for about a second, with "Come on!". At any other time "Wave on" is dimmed, and a wave does nothing.
+- It's for the first driver, whom the mirror names. However calm they are, they give up their margin of up to 10 m and pull out at once.
+- **A wave can't make a gap long enough.** The ticket has the driver pull out at once, but the brief lets nobody pass without the visible gap that their vehicle needs, and the brief wins. If the view is too short even without the margin, a car is coming, or the pass would run into another, the arm shows and the driver stays put.
+- A wave is for one driver, at the moment that it's given, and is never kept for later. One press is one wave, however long it lasts. Those behind decide for themselves, and each can have a wave on becoming first.
+- Waving costs no time or patience, though the truck waits for that pass as for any other. A round with waves earns stars and bests as usual, and one without them is just as it always was.
+- The foreman never waves, and you can't wave for him.
 
 ## The weekend
 
@@ -31,7 +42,7 @@ Weekend is open from the start. It offers the lowest lane without a star, or lan
 
 ## What the brief left open
 
-- Calm drivers only pass a truck that's parked with the button held, and want up to 10 m more than they need. That margin shrinks with their patience.
+- Calm drivers only pass a truck that's parked with the button held, and want up to 10 m more than they need. That margin shrinks with their patience, and a wave sets it aside.
 - Drivers who are out of patience honk every four seconds that they're held up, and will pass a moving truck if they can see far enough. Anyone may overtake several vehicles at once, and a driver who is being overtaken waits their turn, however long that takes. Nobody pulls out if they'd then have to stop suddenly.
 - The first driver has no priority, so Friday's tractor can wait 16 seconds while others overtake it.
 - Thursday's tractor stays behind, since it needs 68 m and the fog allows 54.
