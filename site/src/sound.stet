@@ -42,6 +42,7 @@ pub fn play(happening: Happening) {
         note(:thud, pitch, delay, 0.1)
       }
     }
+    :waved => {}
   }
 }
 

@@ -32,7 +32,7 @@ pub fn draw_voices(pen: Pen, round: Round, figures: [Figure], camera: Camera, la
     if age > max(shout_seconds, thanks_seconds) { continue }
     car = match event.what {
       :honked(driver) | :passed(driver) => driver
-      :collected(_) => continue
+      :collected(_) | :waved => continue
     }
 
     figure =

@@ -69,3 +69,19 @@ test "a car that pulls out while it's still creeping up on a tractor clears the 
     }
   }
 }
+
+test "nor when drivers are waved on, even several between two ticks" (
+  shift: Shift,
+  spells: [(u8, u8); 8],
+) {
+  set_time_limit(120s)
+  var round = round_for(shift)
+  for (driving, holding) in spells {
+    for _ in 0..2 * Int(driving) { round.step(false) }
+    for tick in 0..Int(holding) {
+      round.step(true)
+      for _ in 0..tick % 3 { round.wave(true) }
+      if not round.traffic.passing.is_empty() { expect_no_scrapes(round.traffic) }
+    }
+  }
+}

@@ -45,7 +45,7 @@ pub fn outlook(traffic: Traffic) -> Outlook? {
   sees = max(0, visible_gap(traffic.lane, traffic.oncoming, driver, traffic.now))
 
   // Once the truck is parked there's nothing to forecast, since the driver can be asked.
-  if traffic.truck.is_parked() and traffic.decide(driver, true) is some(pass) {
+  if traffic.truck.is_parked() and traffic.decide(driver, :pulled_over) is some(pass) {
     return Outlook { driver, sees, wants: pass.needed_gap() + driver.margin(), prospect: :clear }
   }
 

@@ -1,4 +1,5 @@
-// What one tick may do to the order of the cars. `Round.step` claims these, and none of it runs.
+// What a tick or a wave may do to the order of the cars. `Round.step` and `Round.wave` claim these,
+// and none of it runs.
 import ./procession { is_driven_on, numbers, spends_patience }
 import ./traffic { Traffic, times_listed }
 
@@ -28,6 +29,22 @@ pub spec fn starts_only_fair_passes(before: Traffic, after: Traffic, is_holding:
   every pass in after.passing {
     before.passing.has(pass) or before.may_begin(pass, is_holding)
   }
+}
+
+// The first driver has just pulled out round the parked truck. Nothing else has changed.
+pub spec fn pulls_out_first_driver(before: Traffic, after: Traffic) -> Bool {
+  before.queue.first() is some(driver)
+    and after.passing.last() is some(pass)
+    and pass.car == driver
+    and pass.start == before.now
+    and pass.truck_limit == before.truck.nose
+    and after.queue == before.queue[1..]
+    and after.passing == before.passing + [pass]
+    and identical(after.past, before.past)
+    and identical(after.lane, before.lane)
+    and identical(after.oncoming, before.oncoming)
+    and after.truck == before.truck
+    and after.now == before.now
 }
 
 // A pass goes on as planned until its last tick, which puts its car last among those that are past.

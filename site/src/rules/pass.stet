@@ -35,6 +35,8 @@ pub type Pass {
   path: List<Motion>,
   // The plan counts on the truck's nose getting no farther than this.
   pub readonly truck_limit: Int,
+  // The driver pulled out because the crew waved them on.
+  pub readonly is_waved_on: Bool,
 }
   claim @path.size >= 2 and @path[0] == Motion { nose: @car.nose, speed: @car.speed }
   // The plan asks no more of the vehicle than its own engine and brakes can give.
@@ -100,13 +102,17 @@ pub data Opening {
   gap: Int,
   // The pass can't end until after this tick, because of one that's ahead of it.
   busy_until: Int = 0,
+  is_waved_on: Bool = false,
 }
 
 // Plans the quickest pass, or gives none if that needs more than the opening's gap, or a sudden
 // stop. Given a tick and the car's nose, `speed_limit` says how fast the cars in front let it go.
 pub fn plan_pass(car: Car, opening: Opening, speed_limit: fn(Int, Int) -> Int) -> Pass? {
   claim if result is some(pass) {
-    pass.car == car and pass.start == opening.now and pass.needed_gap() <= opening.gap
+    pass.car == car
+      and pass.start == opening.now
+      and pass.needed_gap() <= opening.gap
+      and pass.is_waved_on == opening.is_waved_on
   }
 
   claim if result is some(pass) {
@@ -132,7 +138,7 @@ pub fn plan_pass(car: Car, opening: Opening, speed_limit: fn(Int, Int) -> Int) -
 
     if gap_for(motion.nose - car.nose, path.size - 1) > opening.gap { return none }
     if motion.nose - car.kind.length >= truck_limit + clearance and tick >= opening.busy_until {
-      return Pass { car, start: opening.now, path, truck_limit }
+      return Pass { car, start: opening.now, path, truck_limit, is_waved_on: opening.is_waved_on }
     }
   }
 }

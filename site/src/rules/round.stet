@@ -6,7 +6,7 @@ import ./logbook { Score }
 import ./oncoming { Oncoming }
 import ./order {
   gets_past_only_by_finishing, keeps_order_on_road, leaves_queue_only_to_pass, only_joins,
-  order_follows, starts_only_fair_passes,
+  order_follows, pulls_out_first_driver, starts_only_fair_passes,
 }
 import ./shift { Shift }
 import ./traffic { Traffic }
@@ -20,7 +20,7 @@ pub const start_line = 70 * meter
 // The lane goes on for this many meters beyond the depot.
 const run_out = 130
 
-pub type Happening = honked(Car) | passed(Car) | collected(bin: Int)
+pub type Happening = honked(Car) | passed(Car) | collected(bin: Int) | waved
 pub data Event { tick: Int, what: Happening }
 
 fn is_honk(event: Event) -> Bool { event.what is :honked(_) }
@@ -245,6 +245,35 @@ pub fn Round.step(edit self, is_holding: Bool) {
   }
 
   proof order_follows(old @traffic, @traffic)
+}
+
+pub fn Round.can_wave(self, is_holding: Bool) -> Bool {
+  @outcome() is none and is_holding and @traffic.truck.is_parked() and not @traffic.queue.is_empty()
+}
+
+// Waves the first driver on. This happens between two ticks, so there's nothing to keep for later.
+pub fn Round.wave(edit self, is_holding: Bool) {
+  spec before = old @traffic
+  spec counts =
+    old @outcome() is none and is_holding and before.truck.is_parked() and before.queue.size > 0
+  claim if not counts { identical(self, old self) }
+  claim if counts {
+    @events == old @events + [Event { tick: before.now, what: :waved }]
+  }
+
+  claim identical(self, Round { ..old self, traffic: @traffic, events: @events })
+  claim @honks() == old @honks()
+
+  // At most the first driver pulls out, at no cost in time or patience.
+  claim identical(@traffic, before) or pulls_out_first_driver(before, @traffic)
+  claim if counts {
+    (@traffic.queue.size < before.queue.size)
+      == (before.decide(before.queue[0], :waved_on) is not none)
+  }
+
+  if not @can_wave(is_holding) { return }
+  @traffic.wave_on()
+  @events.push(Event { tick: @traffic.now, what: :waved })
 }
 
 // The round as it ends, if `is_holding` works the button.

@@ -145,3 +145,91 @@ test "a round that's started afresh plays as a new one does" {
   again = Round(day).played(round => round.traffic.now % 200 < 50).afresh()
   expect again.played(_ => false).events == Round(day).played(_ => false).events
 }
+
+fn play_for(edit round: Round, seconds: Int, is_holding: Bool) {
+  for _ in 0..seconds * second { round.step(is_holding) }
+}
+
+// The truck drives for this many seconds, and then the button is held for ten.
+fn stopped_after(shift: Shift, seconds: Int) -> Round {
+  var round = round_for(shift)
+  play_for(edit round, seconds, false)
+  play_for(edit round, 10, true)
+  round
+}
+
+fn past_and_following(round: Round) -> (Int, Int) {
+  (round.traffic.past.size, round.traffic.following())
+}
+
+test "without a wave, Monday's commuters sit behind the truck while Spare runs down" {
+  var round = stopped_after(:weekday(:monday), 10)
+  expect round.spare() == 32
+  play_for(edit round, 20, true)
+  expect past_and_following(round) == (0, 2) and round.spare() == 12
+}
+
+test "a wave sends the first of them at once, and the second goes by its own choice" {
+  var round = stopped_after(:weekday(:monday), 10)
+  round.wave(true)
+  expect round.traffic.passing.map(pass => (pass.car.number, pass.start)) == [(0, 20 * second)]
+  play_for(edit round, 2, true)
+  expect round.traffic.passing.map(pass => pass.is_waved_on) == [true, false]
+  play_for(edit round, 3, true)
+  expect past_and_following(round) == (2, 0) and (round.honks(), round.spare()) == (0, 27)
+}
+
+test "the truck waits for a van that was waved on, and the round is scored as any other" {
+  var round = stopped_after(:weekday(:thursday), 8)
+  round.wave(true)
+  play_for(edit round, 1, true)
+  expect round.traffic.is_truck_held()
+  expect_steady_spare(edit round, 16)
+  expect (round.stars(), round.honks(), past_and_following(round)) == (1, 45, (3, 7))
+}
+
+test "each of lane 3's commuters needs a wave of their own" {
+  var round = stopped_after(:weekend(3), 28)
+  expect past_and_following(round) == (1, 5)
+  round.wave(true)
+  play_for(edit round, 10, true)
+  expect past_and_following(round) == (2, 4)
+  round.wave(true)
+  play_for(edit round, 5, true)
+  expect past_and_following(round) == (3, 3)
+}
+
+test "a wave does nothing before the truck is parked, with the button up, or after closing time" {
+  var round = Round(:monday)
+  for tick in 0..120 * second {
+    if tick == 5 * second or tick == 20 * second { round.wave(false) }
+    if tick == 10 * second + second / 4 { round.wave(true) }
+    round.step(tick >= 10 * second)
+  }
+
+  round.wave(true)
+  expect past_and_following(round) == (0, 2) and round.traffic.passing.is_empty()
+  expect not round.events.any(event => event.what == :waved)
+}
+
+// A driver who is out of patience has no margin either, so they show what a wave should do.
+test "a waved driver goes just when one with no patience left would, and Spare allows for it" (
+  shift: Shift,
+  head_start: u8,
+  spells: [u8; 8],
+) {
+  set_time_limit(120s)
+  var round = round_for(shift)
+  for _ in 0..5 * Int(head_start) { round.step(false) }
+  for index, ticks in spells {
+    for _ in 0..Int(ticks) { round.step(index % 3 != 2) }
+    if not round.can_wave(true) { continue }
+    driver = copy round.traffic.queue[0]
+    would_go =
+      round.traffic.decide(Car { ..driver, waited: driver.kind.patience }, :pulled_over) is not none
+    round.wave(true)
+    expect round.traffic.passing.any(pass => pass.car == driver) == would_go
+  }
+
+  expect_steady_spare(edit round, round.spare())
+}

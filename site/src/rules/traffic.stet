@@ -13,6 +13,9 @@ import ./units { meter }
 const joining_distance = 48 * meter
 const joining_gap = 8 * meter
 
+// What the truck offers a driver. It has pulled over if it's parked and means to stay there.
+pub type Offer = nothing | pulled_over | waved_on
+
 pub type Traffic {
   pub readonly lane: Lane,
   pub readonly oncoming: List<Oncoming>,
@@ -35,9 +38,11 @@ pub type Traffic {
   claim every pass in @passing {
     pass.needed_gap() <= visible_gap(@lane, @oncoming, pass.car, pass.start)
   }
-  // It had the driver's margin to spare, too.
+  // It had the driver's margin to spare, too, unless they were waved on.
   claim every pass in @passing {
-    pass.needed_gap() + pass.car.margin() <= visible_gap(@lane, @oncoming, pass.car, pass.start)
+    pass.is_waved_on
+      or pass.needed_gap() + pass.car.margin()
+        <= visible_gap(@lane, @oncoming, pass.car, pass.start)
   }
   claim every pass in @passing {
     pass.start <= @now < pass.end() and @truck.nose <= pass.truck_limit
@@ -121,9 +126,11 @@ pub fn Traffic.join(edit self, kind: Kind) {
   @joined += 1
 }
 
-// A calm driver passes only a truck that's parked with the button held, and it then has to wait.
+// A pass that a driver begins by their own choice. A calm one passes only a truck that's parked
+// with the button held, and it then has to wait.
 pub spec fn Traffic.may_begin(self, pass: Pass, is_holding: Bool) -> Bool {
   pass.start == @now
+    and not pass.is_waved_on
     and if is_holding and @truck.is_parked() {
       pass.truck_limit == @truck.nose
     } else {
@@ -148,22 +155,41 @@ pub fn Traffic.start_pass(edit self, is_holding: Bool) {
 
   // The first driver has the first say, and goes if they decide to.
   claim if (old @queue).first() is some(driver) {
-    (@queue.first() == driver)
-      == ((old self).decide(driver, is_holding and @truck.is_parked()) is none)
+    (@queue.first() == driver) == ((old self).decide(driver, old @offer(is_holding)) is none)
   }
 
   for place in 0..@queue.size {
-    pass = @decide(@queue[place], is_holding and @truck.is_parked()) else continue
+    pass = @decide(@queue[place], @offer(is_holding)) else continue
     _ = @queue.remove(place)
     @passing.push(pass)
     return
   }
 }
 
-// One driver's decision. Anyone will pass a truck that waves them on, but only someone who is out
-// of patience will try one that doesn't.
-pub fn Traffic.decide(self, car: Car, is_waved_on: Bool) -> Pass? {
-  proved require not is_waved_on or @truck.is_parked()
+fn Traffic.offer(self, is_holding: Bool) -> Offer {
+  if is_holding and @truck.is_parked() { :pulled_over } else { :nothing }
+}
+
+// The first driver pulls out now, unless the pass itself doesn't fit.
+pub fn Traffic.wave_on(edit self) {
+  proved require @truck.is_parked() and not @queue.is_empty()
+  spec driver = (old @queue)[0]
+  claim identical(self, Traffic { ..old self, queue: @queue, passing: @passing })
+  claim if (old self).decide(driver, :waved_on) is some(pass) {
+    @queue == (old @queue)[1..] and @passing == old @passing + [pass]
+  } else {
+    identical(self, old self)
+  }
+
+  pass = @decide(@queue[0], :waved_on) else return
+  _ = @queue.remove(0)
+  @passing.push(pass)
+}
+
+// One driver's decision. Anyone will pass a truck that has pulled over, but only someone who is out
+// of patience will try one that hasn't. A wave takes away the driver's margin, and nothing else.
+pub fn Traffic.decide(self, car: Car, offer: Offer) -> Pass? {
+  proved require offer == :nothing or @truck.is_parked()
 
   claim if result is some(pass) {
     pass.car == car
@@ -175,17 +201,22 @@ pub fn Traffic.decide(self, car: Car, is_waved_on: Bool) -> Pass? {
   }
 
   claim if result is some(pass) {
-    pass.needed_gap() + car.margin() <= visible_gap(@lane, @oncoming, car, @now)
-      and (pass.truck_limit == @truck.nose) == is_waved_on
-      and (is_waved_on or car.is_fed_up())
+    pass.is_waved_on == (offer == :waved_on)
+      and (pass.is_waved_on
+        or pass.needed_gap() + car.margin() <= visible_gap(@lane, @oncoming, car, @now))
+      and (pass.truck_limit == @truck.nose) == (offer != :nothing)
+      and (offer != :nothing or car.is_fed_up())
   }
 
-  if not is_waved_on and not car.is_fed_up() { return none }
+  if offer == :nothing and not car.is_fed_up() { return none }
+  is_waved_on = offer == :waved_on
+  margin = if is_waved_on { 0 } else { car.margin() }
   opening = Opening {
     now: @now,
-    truck: Motion { nose: @truck.nose, speed: if is_waved_on { 0 } else { cruising_speed } },
-    gap: visible_gap(@lane, @oncoming, car, @now) - car.margin(),
+    truck: Motion { nose: @truck.nose, speed: if offer == :nothing { cruising_speed } else { 0 } },
+    gap: visible_gap(@lane, @oncoming, car, @now) - margin,
     busy_until: @passing.last()?.end() else 0,
+    is_waved_on,
   }
 
   pass = try plan_pass(car, opening, (tick, nose) => {
