@@ -35,6 +35,7 @@ live saved = storage.slot("logbook", Logbook(), from_text: read_logbook)
 pub live logbook = @saved.value
 
 pub live is_holding = @plan?.is_holding(@round.traffic.now) else (not @grips.is_empty())
+pub live can_wave = not @is_foreman_driving and @round.can_wave(@is_holding)
 
 // The round behind the menu opens with a procession that has had time to build up.
 fn demonstration(take shown: Round) -> Round {
@@ -84,6 +85,10 @@ pub fn hold(take grip: Grip) {
 }
 
 pub fn release(grip: Grip) { @grips.swap_remove(grip) }
+
+pub fn wave() {
+  if @can_wave { @round.wave(@is_holding) }
+}
 
 pub fn pass_time(seconds: F64) {
   if @phase is :paused | :finished { return }

@@ -34,4 +34,15 @@ pub fn wait_for_report(tab: BrowserTab) {
 
 pub fn figure(tab: BrowserTab, id: Str) -> Text { tab.texts(css("#{id}")).join("|") }
 
+// Drives for this long, and then holds Space, which is still down ten seconds later.
+pub fn stop_after(tab: BrowserTab, driving: Duration) {
+  wait(driving)
+  tab.key_down("space")
+  wait(10s)
+}
+
+pub fn past_and_following(tab: BrowserTab) -> (Text, Text) {
+  (figure(tab, "past"), figure(tab, "following"))
+}
+
 pub fn is_held(tab: BrowserTab) -> Bool { tab.attribute(css("#hold"), "aria-pressed") == "true" }

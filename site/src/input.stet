@@ -3,9 +3,10 @@ import widgets/shortcuts { Command, Listener }
 import ./game
 import ./sound
 
-pub type Shortcut = pause | restart | mute
+pub type Shortcut = wave | pause | restart | mute
 
 pub const commands: List<Command<Shortcut>> = [
+  Command { id: Shortcut.wave, label: "Wave on", keys: "w" },
   Command { id: Shortcut.pause, label: "Pause", keys: "escape" },
   Command { id: Shortcut.restart, label: "Start again", keys: "r" },
   Command { id: Shortcut.mute, label: "Mute", keys: "m" },
@@ -23,6 +24,7 @@ pub fn key_down(event: KeyEvent) {
 pub fn run_shortcut(event: KeyEvent) {
   if event.repeat { return }
   match @listener.press(event, commands) {
+    some(:wave) => game.wave()
     some(:pause) => game.pause()
     some(:restart) => game.start()
     some(:mute) => sound.toggle()

@@ -1,5 +1,7 @@
 import test_tabs { BrowserTab, css, wait }
-import ./helpers { figure, is_held, start_monday }
+import ./helpers {
+  figure, is_held, open_menu, past_and_following, start_lane, start_monday, stop_after,
+}
 
 with test_tabs
 
@@ -141,4 +143,37 @@ test "muting is remembered, and M undoes it" {
   expect tab.attribute("Mute", "aria-pressed") == "true"
   tab.press("m")
   expect tab.attribute("Mute", "aria-pressed") == "false"
+}
+
+test "keeping W down is one wave, and the next press is for the next driver" {
+  set_time_limit(240s)
+  tab = open_menu()
+  start_lane(tab, 3)
+  stop_after(tab, 28s)
+  expect past_and_following(tab) == ("1", "5")
+  tab.key_down("w")
+  for _ in 0..20 {
+    wait(500ms)
+    tab.key_repeat("w")
+  }
+
+  expect past_and_following(tab) == ("2", "4")
+  tab.key_up("w")
+  tab.press("w")
+  wait(5s)
+  expect past_and_following(tab) == ("3", "3") and is_held(tab)
+}
+
+test "the pause card lists W, and a wave there isn't kept for later" {
+  set_time_limit(120s)
+  tab = start_monday()
+  stop_after(tab, 10s)
+  tab.press("escape")
+  tab.click("Keyboard shortcuts")
+  expect tab.texts(css("dialog dl")) == ["Wave on W Pause Esc Start again R Mute M"]
+  tab.press("w")
+  tab.click("Carry on")
+  tab.key_down("down")
+  wait(5s)
+  expect past_and_following(tab) == ("0", "2")
 }
