@@ -1,7 +1,10 @@
 import test_tabs { BoundingBox, BrowserTab, TestColor, css, wait }
 import ./art/camera { follow }
 import ./art/effects { shout_spot }
-import ./helpers { figure, open_menu, start_day, start_lane, start_monday, wait_for_report }
+import ./helpers {
+  can_wave, figure, is_held, open_menu, past_and_following, start_day, start_lane, start_monday,
+  stop_after, wait_for_report,
+}
 import ./rules/round { Round }
 import ./rules/week { Day }
 
@@ -111,8 +114,8 @@ test "the controls fit a phone, either way up" {
   expect_card_fits(tab, "section", screen)
 
   tab.click("Start Monday's round")
-  boxes = tab.bounding_boxes(css(".board, .tools, #mirror, #hold"))
-  expect boxes.size == 4
+  boxes = tab.bounding_boxes(css(".board, .tools, #wave, #mirror, #hold"))
+  expect boxes.size == 5
   for index, box in boxes {
     expect is_inside(box, screen) and not boxes[..index].any(other => other.overlaps(box))
   }
@@ -256,5 +259,44 @@ test "the busiest lane, its report and the foreman's drive fit a phone" {
     }
 
     tab.click(button)
+  }
+}
+
+test "on the smallest phone, a second finger waves while the first keeps holding" {
+  set_time_limit(240s)
+  (width, height) = each((320, 568), (568, 320))
+  tab = start_monday()
+  wait(10s)
+  tab.resize(width, height)
+  tab.finger_down(css("#hold"), 100.0, 20.0)
+  wait(10s)
+  expect can_wave(tab) and figure(tab, "spare") == "32"
+  expect_panels_fit(tab, width, height)
+  button = tab.bounding_box("Wave on")
+  expect min(button.width, button.height) >= 44.0
+
+  tab.finger_down("Wave on", 20.0, 20.0, finger: 2)
+  tab.finger_up(finger: 2)
+  expect is_held(tab)
+  wait(5s)
+  expect past_and_following(tab) == ("2", "0") and is_held(tab) and not can_wave(tab)
+  expect (figure(tab, "honks"), figure(tab, "spare")) == ("0", "27")
+  expect_panels_fit(tab, width, height)
+  expect tab.bounding_box("Wave on") == button
+}
+
+test "a long line in the mirror leaves room for the wave's button, and for a honk" {
+  set_time_limit(240s)
+  tab = start_day("Thursday")
+  stop_after(tab, 8s)
+  expect figure(tab, "mirror") == "Delivery van sees 53 m and wants 63 m."
+  lane = Round(:thursday).traffic.lane
+  for (width, height) in phones[..] + [(479, 320), (480, 320), (520, 320), (1280, 800)] {
+    expect_panels_fit(tab, width, height)
+    expect not tab.overflows_horizontally("Wave on")
+    camera = follow(lane, 100.0, F64(width), F64(height))
+    lowest = [0.0, 700.0].map(meters => shout_spot(camera, lane.pose(meters)).y).max()
+      else panic("two spots")
+    expect lowest + 8.0 < tab.bounding_box(css("#mirror")).y
   }
 }

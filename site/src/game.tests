@@ -1,6 +1,6 @@
 import test_tabs { css, role, wait }
 import ./helpers {
-  figure, is_held, open_menu, past_and_following, start_day, start_monday, stop_after,
+  can_wave, figure, is_held, open_menu, past_and_following, start_day, start_monday, stop_after,
 }
 
 with test_tabs
@@ -183,10 +183,11 @@ test "Monday's commuters hold out for good, unless the first is waved on" {
   stop_after(tab, 10s)
   expect figure(tab, "mirror") == "Commuter sees 46 m and wants 51 m."
     and figure(tab, "spare") == "32"
+  expect can_wave(tab)
   if each(false, true) {
     tab.press("w")
     wait(5s)
-    expect past_and_following(tab) == ("2", "0") and is_held(tab)
+    expect past_and_following(tab) == ("2", "0") and is_held(tab) and not can_wave(tab)
     expect (figure(tab, "honks"), figure(tab, "spare")) == ("0", "27")
   } else {
     wait(20s)

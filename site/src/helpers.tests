@@ -45,4 +45,6 @@ pub fn past_and_following(tab: BrowserTab) -> (Text, Text) {
   (figure(tab, "past"), figure(tab, "following"))
 }
 
+pub fn can_wave(tab: BrowserTab) -> Bool { tab.attribute("Wave on", "aria-disabled") == "false" }
+
 pub fn is_held(tab: BrowserTab) -> Bool { tab.attribute(css("#hold"), "aria-pressed") == "true" }

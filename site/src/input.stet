@@ -53,3 +53,15 @@ pub fn pointer_down(event: PointerEvent) {
 }
 
 pub fn pointer_up(event: PointerEvent) { game.release(:pointer(event.id)) }
+
+// A second finger makes no click, so a pointer waves as it lands. It leaves the focus where it is,
+// since Enter may be holding the big button.
+pub fn wave_pointer_down(event: PointerEvent) {
+  event.prevent_default()
+  if event.button == 0 { game.wave() }
+}
+
+// Only a click from a key or a screen reader has had no pointer to wave for it.
+pub fn wave_click(event: PointerEvent) {
+  if event.click_count == 0 { game.wave() }
+}

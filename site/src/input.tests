@@ -1,6 +1,6 @@
 import test_tabs { BrowserTab, css, wait }
 import ./helpers {
-  figure, is_held, open_menu, past_and_following, start_lane, start_monday, stop_after,
+  can_wave, figure, is_held, open_menu, past_and_following, start_lane, start_monday, stop_after,
 }
 
 with test_tabs
@@ -176,4 +176,43 @@ test "the pause card lists W, and a wave there isn't kept for later" {
   tab.key_down("down")
   wait(5s)
   expect past_and_following(tab) == ("0", "2")
+}
+
+test "the button waves once for each press, whatever presses it" {
+  set_time_limit(240s)
+  tab = open_menu()
+  start_lane(tab, 3)
+  stop_after(tab, 28s)
+
+  // Each press lasts until the next driver has become first, and could use a wave.
+  tab.hover("Wave on")
+  tab.pointer_down()
+  wait(10s)
+  tab.pointer_up()
+  wait(5s)
+  expect past_and_following(tab) == ("2", "4") and tab.is_focused(css("#hold"))
+
+  tab.focus("Wave on")
+  tab.key_down("enter")
+  wait(10s)
+  tab.key_repeat("enter")
+  tab.key_up("enter")
+  wait(5s)
+  expect past_and_following(tab) == ("3", "3")
+
+  tab.finger_down("Wave on", 20.0, 20.0)
+  wait(10s)
+  tab.finger_up()
+  wait(5s)
+  expect past_and_following(tab) == ("4", "2") and is_held(tab) and can_wave(tab)
+}
+
+test "a finger on the dimmed button neither holds the truck nor lets it go" {
+  set_time_limit(120s)
+  tab = start_monday()
+  tab.finger_down("Wave on", 20.0, 20.0)
+  expect not can_wave(tab) and not is_held(tab)
+  tab.finger_down(css("#hold"), 20.0, 20.0, finger: 2)
+  tab.finger_up()
+  expect is_held(tab)
 }

@@ -7,8 +7,36 @@ footer {
   pointer-events: none;
 }
 
-p { margin: 0; padding: 6px 16px; font-weight: 600; font-variant-numeric: tabular-nums }
+/* The mirror's words change, and mustn't move "Wave on" from under a finger. */
+.window { display: flex; gap: 8px; width: min(100%, 23rem); line-height: 1.15 }
+
+p {
+  flex: 1;
+  display: grid;
+  place-content: center;
+  margin: 0;
+  padding: 3px 8px;
+  font-weight: 600;
+  font-variant-numeric: tabular-nums;
+  text-align: center;
+}
+
 p.clear { background: #c9f7d9 }
+
+#wave {
+  flex: none;
+  width: 3.4rem;
+  height: auto;
+  min-height: 44px;
+  padding: 0 4px;
+  font-weight: 800;
+  line-height: 1;
+  white-space: normal;
+  pointer-events: auto;
+  touch-action: none;
+}
+
+#wave[aria-disabled="false"] { background: var(--yellow) }
 
 #hold {
   width: min(100%, 23rem);
@@ -34,4 +62,5 @@ kbd { border-color: currentColor; color: inherit; font-size: 0.8rem }
 
 @media (max-height: 480px) and (min-width: 480px) {
   footer { display: flex; justify-content: space-between; align-items: end }
+  #hold { flex: none }
 }

@@ -1,4 +1,4 @@
-// The button, and a line about the driver in the mirror.
+// The buttons, and a line about the driver in the mirror.
 import ../game
 import ../input
 import ../rules/advice { Outlook, outlook }
@@ -9,9 +9,20 @@ pub view Cab() {
   live is_clear = outlook(game.round.traffic)?.is_clear() else false
 
   <footer>
-    <p id="mirror" class="panel" class.clear={@is_clear}>
-      {mirror_text(game.round.traffic, game.is_holding, is_foremans: game.is_foreman_driving)}
-    </p>
+    <div class="window">
+      <button
+        id="wave"
+        class="panel"
+        aria-disabled={not game.can_wave}
+        on.pointerdown={input.wave_pointer_down(event)}
+        on.click={input.wave_click(event)}
+      >
+        "Wave on"
+      </button>
+      <p id="mirror" class="panel" class.clear={@is_clear}>
+        {mirror_text(game.round.traffic, game.is_holding, is_foremans: game.is_foreman_driving)}
+      </p>
+    </div>
     <button
       id="hold"
       class="big"
