@@ -1,5 +1,5 @@
-// Honks, thanks, confetti and fog. Each is worked out from the round's events and its clock, so
-// there's nothing here to update or to reset.
+// Honks, thanks, waves, confetti and fog. Each is worked out from the round's events and its clock,
+// so there's nothing here to update or to reset.
 import browser
 import math { tau }
 import ../rules/car { Kind }
@@ -8,10 +8,12 @@ import ../rules/round { Round }
 import ../rules/units { to_meters }
 import ./brush { Pen, cream, ink, line, placed, polygon, slab, write }
 import ./camera { Camera }
-import ./figures { Figure, age_of, ease }
+import ./figures { Figure, age_of, ease, truck_pose }
+import ./garbage_truck { cab_window, draw_arm }
 
 const shout_seconds = 1.1
 const thanks_seconds = 1.3
+const wave_seconds = 1.1
 const confetti_seconds = 5.0
 const confetti_colors: List<Text> = ["#f0699b", "#ffffff", "#ffd83d", "#8fd3ff", "#c3a2ff"]
 
@@ -55,15 +57,42 @@ pub fn draw_voices(pen: Pen, round: Round, figures: [Figure], camera: Camera, la
         camera,
         Pose { at, heading: 0.0 },
         age / thanks_seconds,
-        () => draw_thanks(pen, thanks),
+        () => draw_bubble(pen, thanks),
       )
     }
   }
 }
 
+// The arm and the bubble of the latest wave. These are drawn in pixels too.
+pub fn draw_wave(pen: Pen, round: Round, camera: Camera, lag: F64) {
+  wave = round.events.last_where(event => event.what == :waved) else return
+  progress = age_of(wave.tick, round.traffic, lag) / wave_seconds
+  if progress >= 1.0 { return }
+
+  truck = truck_pose(round.traffic, lag)
+  shoulder = Pose {
+    at: camera.to_screen(cab_window(truck)),
+    heading: truck.heading + camera.rotation(),
+  }
+
+  bubble = Pose { at: call_spot(camera, truck), heading: 0.0 }
+  pop_up(pen, camera, bubble, progress, () => draw_bubble(pen, "Come on!"))
+  pop_up(pen, camera, shoulder, progress, () => draw_arm(pen, progress))
+}
+
+// The crew's bubble is on the hedge's side of the cab. It's wider than it's tall, so it needs more
+// room where the road runs up the screen.
+pub fn call_spot(camera: Camera, truck: Pose) -> Point {
+  pixels = 20.0 + 28.0 * (truck.heading + camera.rotation()).sin().abs()
+  clear_of_panels(camera, camera.beside(truck.moved(forward: 3.0), pixels: pixels))
+}
+
 // A honk from the far end of the queue shows at the edge of the screen, clear of the panels.
 pub fn shout_spot(camera: Camera, car: Pose) -> Point {
-  spot = camera.to_screen(car.moved(right: -4.0 - 22.0 / camera.scale).at)
+  clear_of_panels(camera, camera.to_screen(car.moved(right: -4.0 - 22.0 / camera.scale).at))
+}
+
+fn clear_of_panels(camera: Camera, spot: Point) -> Point {
   is_mirror_beside_button = camera.height <= 480.0 <= camera.width
   highest = if camera.height <= 480.0 { 120.0 } else { 140.0 }
   lowest = camera.height - if is_mirror_beside_button { 85.0 } else { 150.0 }
@@ -91,7 +120,7 @@ fn draw_shout(pen: Pen, word: Str) {
   write(pen, "#b3261a", 15, word, 0.0, 1.0)
 }
 
-fn draw_thanks(pen: Pen, word: Str) {
+fn draw_bubble(pen: Pen, word: Str) {
   width = 20.0 + 7.0 * F64(word.size)
   slab(pen, ink, 0.0, 0.0, width + 3.0, 27.0, corner: 13.5)
   slab(pen, cream, 0.0, 0.0, width, 24.0, corner: 12.0)

@@ -1,6 +1,7 @@
 // The garbage truck, seen from above.
 import browser
-import ../rules/geometry { Pose }
+import math { tau }
+import ../rules/geometry { Point, Pose }
 import ./brush { Pen, cream, disc, ink, placed, segment, shadow, shadow_of, slab }
 import ./cars { draw_blinker, glass, sides }
 
@@ -44,4 +45,20 @@ fn draw_cab(pen: Pen, seconds: F64) {
   slab(pen, glass, 3.02, 0.0, 0.55, 2.2, corner: 0.25)
   disc(pen, "rgb(255 170 30 / 0.35)", 2.2, 0.0, 0.65 + 0.2 * (seconds * 6.0).sin())
   disc(pen, "#ff9d14", 2.2, 0.0, 0.3)
+}
+
+// This is the window on the side of the road.
+pub fn cab_window(truck: Pose) -> Point { truck.moved(forward: 2.4, right: -1.2).at }
+
+// An arm that reaches left from the origin, and beckons twice as `progress` goes from 0 to 1. It's
+// drawn in pixels, since a real one would be too small to see.
+pub fn draw_arm(pen: Pen, progress: F64) {
+  elbow = (0.0, -11.0)
+  swing = 0.8 * (2.0 * tau * progress).sin()
+  hand = (10.0 * swing.sin(), elbow.1 - 10.0 * swing.cos())
+  for (sleeve, skin, width) in [(ink, ink, 8.0), ("#d7f531", "#f2b48c", 5.0)] {
+    segment(pen, skin, width - 1.0, elbow, hand)
+    disc(pen, skin, hand.0, hand.1, width / 2.0 + 1.2)
+    segment(pen, sleeve, width, (0.0, 0.0), elbow)
+  }
 }

@@ -10,7 +10,7 @@ import ./bins { draw_bins }
 import ./brush { Pen, placed }
 import ./cars { draw_blinker, draw_car }
 import ./countryside { Countryside, countryside_for }
-import ./effects { draw_confetti, draw_fog, draw_voices }
+import ./effects { draw_confetti, draw_fog, draw_voices, draw_wave }
 import ./figures { age_of, car_figures, lagging, oncoming_poses, truck_pose }
 import ./garbage_truck { draw_truck }
 import ./camera { Camera, Subject, follow }
@@ -73,6 +73,7 @@ fn draw_overlay(pen: Pen, round: Round, camera: Camera, lag: F64) {
   }
 
   draw_voices(pen, round, figures, camera, lag)
+  draw_wave(pen, round, camera, lag)
 }
 
 fn draw_guides(pen: Pen, round: Round, lag: F64) {
