@@ -53,14 +53,15 @@ Weekend is open from the start. It offers the lowest lane without a star, or lan
 
 ## The rules, and how they're checked
 
-These are **proved** on every day and lane, for any use of the button, as long as no number overflows. The claims are in `site/src/rules/`, mostly on `Traffic`, on `Round`, and on `Round.step`, which is all that the page calls to play.
+These are **proved** on every day and lane, for any use of the button and any waves, as long as no number overflows. The claims are in `site/src/rules/`, mostly on `Traffic`, on `Round`, and on `Round.step` and `Round.wave`, which are all that the page calls to play.
 
 | Proved | Where the proof stops |
 |-|-|
-| **A driver starts passing only when the visible gap is long enough for that vehicle.** The gap ends at the limit of their sight, or at the nearest oncoming car. It has to hold the whole pass, and the road that an oncoming car would cover meanwhile. So a passing car never meets an oncoming one. Unless the truck is parked, the pass allows for it driving flat out. | That drivers do go when there's room is only tested. |
+| **A driver starts passing only when the visible gap is long enough for that vehicle.** The gap ends at the limit of their sight, or at the nearest oncoming car. It has to hold the whole pass, and the road that an oncoming car would cover meanwhile. So a passing car never meets an oncoming one. Unless the truck is parked, the pass allows for it driving flat out. A wave changes none of this. | That drivers do go when there's room is only tested. |
 | Holding the button slows the truck and takes it toward the shoulder. Letting go drives it back, except that a parked truck waits for someone who is passing it. | How quickly it does so, and turning keys and fingers into the button, are only tested. |
 | Sight, reckoned from the last whole meter, ends in the day's fog, at the end of the lane, or where the road's bearing first leaves the space between the hedges, and no sooner. | The trigonometry that lays out the lane and takes those bearings is only tested, against straight lines on the five days' roads. |
-| A calm driver passes only a truck that's parked with the button held, and with their margin to spare. The truck then waits for them. | The margin is proved to start at 10 m and to run out with their patience. Its size in between is only tested. |
+| A calm driver passes only a truck that's parked with the button held, and with their margin to spare unless they're waved on. The truck then waits for them. | The margin is proved to start at 10 m and to run out with their patience. Its size in between is only tested. |
+| **A wave is for one driver, at the moment that it's given.** It counts just when the round is going, the truck is parked with the button held, and someone is in the queue. Otherwise it changes nothing. One that counts either has the first driver pull out there and then, or leaves the traffic as it was. It moves nobody else, and costs no time, patience or honks. No later tick starts a pass without the driver's margin. | That the driver does go whenever the pass fits is only tested. So are one wave to a press, keeping the hold, the dimmed button, the arm, and that nobody can wave for the foreman. |
 | **Cars change order only by completing a pass.** A car leaves the queue only by pulling out, and gets past only on the tick that its pass ends. Vehicles that stay in the truck's lane never overlap or change places. No passing car runs into another, or is passed on the inside by a car that joined after it. | Distances are along the lane. The report's followers are proved to be in the order they joined, and the rest of its portrait is only tested. That no two vehicles are drawn touching as they swing out and back is only tested. |
 | **Every car that joins is counted exactly once,** as past or as still following. | The figures on the page are only tested. |
 | A car keeps its kind and never goes backward. In the queue and in a pass, it keeps within its own acceleration and top speed. In a pass, it never loses more than 2 m/s in a tick. | Nothing limits braking outside a pass, or checks how fast a car speeds away once it's past. |
@@ -82,6 +83,7 @@ These are also **only tested**:
 - All 999 lanes are the right size, have the troubles on their cards, and keep clear of themselves and their scenery. Stopping at every green fails on at least 30 of the first 100.
 - Each number gives the road, traffic and limits that it always has. A change to the drafts, the foreman or the rules of driving may pick other lanes for saved bests, so a checksum guards them.
 - The foreman ignores the player's holding, and saves nothing.
+- With no stops or waves, each day's honks and Spare are what they always were.
 - The row of faces.
 - The page's clock, its controls and some of its pixels. A key that's held as a card opens doesn't close it.
 - No panel covers another from 321 to 961 pixels wide, and on nine screens a honk is always placed where it shows.
@@ -89,13 +91,13 @@ These are also **only tested**:
 
 That a pass fits the gap, needs no sudden stop and keeps clear of other cars is checked on every call: a driver plans the pass, and stays put if it fails. The proofs say that no pass skips those checks, and what follows from them. Overflow and indexes that aren't proved safe are checked as the game runs.
 
-No test times a lane's opening. Measured by hand in Chromium on a four-core machine, the slowest of the 999 took 0.45 seconds to show, and a typical one 0.18. Nothing checks how the sounds sound. The look of the scenery, speech bubbles, confetti and fog was checked by eye.
+No test times a lane's opening. Measured by hand in Chromium on a four-core machine, the slowest of the 999 took 0.45 seconds to show, and a typical one 0.18. Nothing checks how the sounds sound. The look of the scenery, the arm, speech bubbles and their words, confetti and fog was checked by eye.
 
 ## The code
 
-- `site/src/rules/` is the game, with no vars or views. Its `order.stet` never runs, and only spells out what a tick may do to the order of the cars.
+- `site/src/rules/` is the game, with no vars or views. Its `order.stet` never runs, and only spells out what a tick or a wave may do to the order of the cars.
 - For a weekend lane, `weekend.stet` sets its size and limits from the number, `draft.stet` sketches roads to fit, and `inspection.stet` keeps the first fair one. `foreman.stet` plans a winning drive, and `homeward.stet` works out Spare.
 - `site/src/art/` draws the canvas, and `site/src/views/` is the markup over it.
 - `game.stet` holds the state, `input.stet` reads keys and pointers, and `sound.stet` makes the noise.
 
-The page uses Stet's look, icons, dialog and shortcuts. It leaves out toasts, since a honk belongs beside the car that made it; tooltips, since a finger can't hover; and the data table, since the report shows the parade as a picture. The key that's held is read by hand, because shortcuts don't report a release.
+The page uses Stet's look, icons, dialog and shortcuts. It leaves out toasts, since a honk belongs beside the car that made it; tooltips, since a finger can't hover; and the data table, since the report shows the parade as a picture. The key that's held is read by hand, because shortcuts don't report a release. "Wave on" acts as a pointer lands, because a second finger makes no click.
