@@ -53,25 +53,31 @@ Weekend is open from the start. It offers the lowest lane without a star, or lan
 
 ## The rules, and how they're checked
 
-These are **proved** on every day and lane, for any use of the button and any waves, as long as no number overflows. The claims are in `site/src/rules/`, mostly on `Traffic`, on `Round`, and on `Round.step` and `Round.wave`, which are all that the page calls to play.
+The rules in the table are **proved** on every day and lane, for any use of the button and any waves, as long as no number overflows. A tick is a twentieth of a second. The claims are in `site/src/rules/`, mostly on `Traffic`, on `Round`, and on `Round.step` and `Round.wave`, which are all that the page calls to play.
 
-| Proved | Where the proof stops |
+Three limits apply throughout:
+
+- **The proofs say when a driver may pass, and not that they will.** That drivers do go when there's room, or when they're waved on and the pass fits, is only tested.
+- **The proofs stop short of the page.** Reading keys and fingers, saving in the browser, and the figures, colors and pictures on the screen are only tested.
+- **Each pass is checked as the game runs.** A driver plans it, and stays put unless it fits the gap, needs no sudden stop and keeps clear of other cars. The proofs say that no pass skips those checks, and what follows from them. Overflow, and indexes that aren't proved safe, are checked as it runs too.
+
+| Proved | Where else the proof stops |
 |-|-|
-| **A driver starts passing only when the visible gap is long enough for that vehicle.** The gap ends at the limit of their sight, or at the nearest oncoming car. It has to hold the whole pass, and the road that an oncoming car would cover meanwhile. So a passing car never meets an oncoming one. Unless the truck is parked, the pass allows for it driving flat out. A wave changes none of this. | That drivers do go when there's room is only tested. |
-| Holding the button slows the truck and takes it toward the shoulder. Letting go drives it back, except that a parked truck waits for someone who is passing it. | How quickly it does so, and turning keys and fingers into the button, are only tested. |
-| Sight, reckoned from the last whole meter, ends in the day's fog, at the end of the lane, or where the road's bearing first leaves the space between the hedges, and no sooner. | The trigonometry that lays out the lane and takes those bearings is only tested, against straight lines on the five days' roads. |
-| A calm driver passes only a truck that's parked with the button held, and with their margin to spare unless they're waved on. The truck then waits for them. | The margin is proved to start at 10 m and to run out with their patience. Its size in between is only tested. |
-| **A wave is for one driver, at the moment that it's given.** It counts just when the round is going, the truck is parked with the button held, and someone is in the queue. Otherwise it changes nothing. One that counts either has the first driver pull out there and then, or leaves the traffic as it was. It moves nobody else, and costs no time, patience or honks. No later tick starts a pass without the driver's margin. | That the driver does go whenever the pass fits is only tested. So are one wave to a press, keeping the hold, the dimmed button, the arm, and that nobody can wave for the foreman. |
-| **Cars change order only by completing a pass.** A car leaves the queue only by pulling out, and gets past only on the tick that its pass ends. Vehicles that stay in the truck's lane never overlap or change places. No passing car runs into another, or is passed on the inside by a car that joined after it. | Distances are along the lane. The report's followers are proved to be in the order they joined, and the rest of its portrait is only tested. That no two vehicles are drawn touching as they swing out and back is only tested. |
-| **Every car that joins is counted exactly once,** as past or as still following. | The figures on the page are only tested. |
+| **A driver starts passing only when the visible gap is long enough for that vehicle,** even after a wave. The gap ends where their view does, or at the nearest oncoming car. It has to hold the whole pass, and the road that an oncoming car would cover meanwhile, so the two never meet. Unless the truck is parked, the pass allows for it driving flat out. | |
+| A driver's view ends in the fog, at the end of the lane, or where the road first goes behind a hedge, and no sooner. It's measured from the last whole meter that they passed. | The trigonometry that lays out the road and its hedges is only tested, on the five days' roads. |
+| Holding the button slows the truck and takes it toward the shoulder. Letting go drives it back, except that it waits for anyone who pulled out while it was parked with the button held. | It doesn't wait for anyone else, such as a driver who pulled out as it slowed. How quickly it slows and sets off is only tested. |
+| A driver with any patience left passes only a truck that's parked with the button held. They also need their margin of extra road, unless they're waved on. | The margin is proved to start at 10 m and to run out with their patience. Its size in between is only tested. |
+| **A wave is for one driver, at the moment that it's given.** It counts just when the round is going, the truck is parked with the button held, and someone is in the queue. Either the first driver pulls out there and then, or nobody moves. It adds nothing to the clock, costs no patience or honks, and is never kept for later. | Waiting for the pass can still lower Spare. That one press is one wave, and that nobody can wave for the foreman, are only tested. |
+| **Cars change order only by completing a pass.** A car leaves the queue only by pulling out, and is past only once its pass ends. Vehicles that stay in the truck's lane never overlap or change places. No passing car runs into another, or is passed on the inside by a car that joined after it. Those still following are listed in the order that they joined. | Distances are along the lane. That no two vehicles touch as they swing out and back is only tested. |
+| **Every car that joins is counted exactly once,** as past or as still following. | |
 | A car keeps its kind and never goes backward. In the queue and in a pass, it keeps within its own acceleration and top speed. In a pass, it never loses more than 2 m/s in a tick. | Nothing limits braking outside a pass, or checks how fast a car speeds away once it's past. |
-| A bin is emptied just when the truck's arm reaches it. A round that's finished in time has emptied every bin, and admitted as many cars as its route lists. | That they're the listed kinds of vehicle is only tested. |
-| Drivers join calm, and lose a tick of patience for each tick spent crawling. One who is held up honks as their patience runs out, and then every four seconds, and each honk counts once. Behind a parked truck, nobody honks or loses patience. | How much patience each kind has, and the speed that counts as crawling, are taken from the code. |
-| With the truck parked, the advice is green just when holding the button would have the first driver pull out on that tick. While it moves, green needs enough view from where it would stop. The mirror never says that nobody is waiting while a car is in the queue. | While the truck moves, that the driver then goes is only tested, and someone farther back may pull out first. The forecast assumes a standing start, so a driver who is still rolling may go on amber. The mirror's reasons, its rounding and the colors are only tested. |
-| Wherever the truck stops in a green stretch, a driver standing right behind it has the view that the advice says they want. | That this is what they really want, and that they get past in the end, is only tested, alone and in a procession. |
-| A round earns stars and a score just when it's finished in time, and stops changing once it's over. A best is never negative, and is never replaced by a noisier round, by a slower one that's as noisy, or by a round on another day or lane. | The number of stars, saving in the browser and reading around a damaged entry are only tested. |
-| **Spare tells the truth.** It never changes while the button stays up, and when the round ends it's the score's seconds to spare, or "Late" if the depot has closed. | The figure on the scoreboard is only tested. |
-| Weekend offers the lowest lane without a star, or lane 1 if all have one. | That the menu then shows that lane is only tested. |
+| A bin is emptied just when the truck draws level with it. In a round that's finished in time, every bin has been emptied, and as many cars have joined as the route lists. | That they're the listed kinds of vehicle is only tested. |
+| Drivers join calm, and lose patience for just as long as they're crawling. One who is held up honks as their patience runs out, and then every four seconds, and each honk counts once. Behind a parked truck, nobody honks or loses patience. | The proof takes each kind's patience, and the speed that counts as crawling, from the code. |
+| With the truck parked, the beam is green just when holding the button would have the first driver pull out at once. The mirror never says that nobody is waiting while a car is in the queue. | The mirror's reasons and its rounding are only tested. |
+| On a green stretch of shoulder, the first driver can see as far as the game expects them to want, once they're standing right behind the truck. While the truck moves, the beam is green only if they'd have that view from where it would stop. | This green is only a forecast that they'll go. Cars that overtake from behind, or come the other way, can keep the driver waiting for half a minute. A driver who is still rolling may go on amber. |
+| A round earns stars and a score just when it's finished in time, and stops changing once it's over. A best is never negative. It's never replaced by a noisier round, by a slower one that's as noisy, or by a round on another day or lane. | The number of stars, and reading around a damaged entry, are only tested. |
+| **Spare tells the truth.** It never changes while the button stays up, and when the round ends it's the score's seconds to spare, or "Late" if the depot has closed. | |
+| Weekend offers the lowest lane without a star, or lane 1 if all have one. | |
 | The presses and releases in the foreman's plan are at least half a second apart. | That the page works the button by that plan is only tested. |
 | No lane allows more than 10 honks for three stars. | The rest of a lane's figures are tested, on all 999. |
 
@@ -88,8 +94,6 @@ These are also **only tested**:
 - The page's clock, its controls and some of its pixels. A key that's held as a card opens doesn't close it.
 - No panel covers another from 321 to 961 pixels wide, and on nine screens a honk is always placed where it shows.
 - The menu, the weekend's card, the controls, 16 faces, the pause card and three reports fit five sizes of phone, down to 320 by 568 either way up, with nothing cut off by its card. On a short screen, the weekend's card leaves out the instructions.
-
-That a pass fits the gap, needs no sudden stop and keeps clear of other cars is checked on every call: a driver plans the pass, and stays put if it fails. The proofs say that no pass skips those checks, and what follows from them. Overflow and indexes that aren't proved safe are checked as the game runs.
 
 No test times a lane's opening. Measured by hand in Chromium on a four-core machine, the slowest of the 999 took 0.45 seconds to show, and a typical one 0.18. Nothing checks how the sounds sound. The look of the scenery, the arm, speech bubbles and their words, confetti and fog was checked by eye.
 
