@@ -1,5 +1,47 @@
 # Reviews
 
+## 2027-01-08, second review, of 266dd64
+
+Four more bugs, all in the page and none in the rules of driving. Nothing panicked or lost a best. The code is the same as in the review below, so its findings still stand. Touch was emulated, in Chromium.
+
+### Bugs, worst first
+
+**1. A finger that's holding as the round ends presses a button on the report.**
+- Input: on a touch screen of 320 by 568, drive Monday without a stop. Two meters short of the depot, press the top of the big button, at (210, 503), and lift half a second later.
+- Right answer: the report stays until the player chooses something on it, as it does with a held mouse button or key. The press began before the report was there.
+- Seen: the report shows for 0.2 seconds, and lifting the finger presses "On to Tuesday". The same happens at 568 by 320, at (424, 268). At 390 by 844, holding the picture at (284, 596) presses "Try again", and a new round starts. The best is saved, but the report and its "Show me" can't be got back.
+- The beam can turn green just there, and the foreman stops there on Tuesday, so a player has reason to press. A 2-second press did it too, though a real phone may not count one that long as a tap.
+
+**2. After the browser resets its graphics, the road is gone and everything smears.**
+- Input: with the GPU drawing the canvas, drive Monday for 3 seconds and pause. Reset the graphics, as a driver's restart would, and choose "Carry on". I sent DevTools' `Browser.crashGpuProcess` to Chromium, run with `--use-angle=swiftshader --enable-unsafe-swiftshader --ignore-gpu-blocklist --enable-gpu-rasterization`.
+- Right answer: the picture comes back, since the browser has restored the canvas and the round goes on.
+- Seen: plain green, with no road, hedges or fields. Every car, face, pin and beam leaves a trail that's never wiped, and the clock runs. Starting again with R doesn't mend it. The road comes back only as new ground scrolls in, which takes about 20 seconds of driving at 800 by 500.
+
+**3. Pause and Mute ignore a second finger.**
+- Input: on a touch screen of 390 by 844, drive Monday for 10 seconds, and hold the big button. Tap Pause with another finger, or tap Mute.
+- Right answer: the round pauses, or the sound stops. README.md says that pausing lets go of the button, and Escape does that while Space is held. "Wave on" takes the same second finger.
+- Seen: nothing happens, and Spare keeps running down. Pause works once the first finger has lifted.
+
+**4. In a light high-contrast theme, the chosen day's name can't be read.**
+- Input: open the menu with `forced-colors: active` and a light color scheme.
+- Right answer: "Mon" can be read, as it can in the dark high-contrast theme.
+- Seen: it's white on pale green (#dff0c2). So is "Weekend", once that's chosen.
+
+### For the owner to decide
+
+- **Should a view at the depot's door count as a vehicle's view?** README.md promises each weekend vehicle a view while its driver is calm. On lanes 94, 266, 611, 632 and 870, some tractors have one only in the last 8 m, which are never painted green. On lane 611, the two that join at 494 m get no green shoulder at any patience.
+- **Should "Show me" stop where the shoulder isn't green?** The menu says to stop where the green begins, but 130 of the foreman's 3,528 stops are on bare shoulder. On Tuesday and 12 lanes, his last stop is 4 to 6 m from the depot, and all 13 get three stars without it. Tuesday's costs 4 seconds and saves no honk.
+- **Should the page fit larger text?** At 360 by 640, with the browser's font at 24 px in place of 16, the menu's right side is cut off by its card, and "Past" runs under Pause. At 20 px both fit.
+
+### What was tried
+
+- **Input:** double clicks and taps on Pause, Weekend and "On to Tuesday", the last two at eight sizes. Also pausing with Enter or the mouse held, and 900 random keys, clicks and waits.
+- **The browser:** dark mode, both high-contrast themes, and storage that's refused, which gets a notice. Leaving in mid-round and coming Back finds the round paused, and finishing it keeps a best that another tab saved meanwhile.
+- **Sounds,** by counting notes: on Friday, each of 110 honks and 11 bins played once. The menu and a muted round play none.
+- **A slow processor:** slowed four times, the clock kept time, and seven lanes took 0.7 to 1.3 seconds to open, where README.md says a second.
+- **Every day and lane:** the unpainted green before the depot was at most 12 m long. In 10,040 random rounds, the mirror never said that a standing driver was catching up, and the truck never had more than 9 seconds to wait for a pass.
+- **Not tried:** other browsers, a real phone, a screen reader, and listening to the sounds.
+
 ## 2027-01-08, of c9aa949
 
 Two small bugs. Nothing broke SPEC.md's three rules, and no round panicked or lost a best.
