@@ -15,6 +15,16 @@ pub fn start_monday() -> BrowserTab {
   tab
 }
 
+pub fn start_monday_on_phone(width: Int, height: Int) -> BrowserTab {
+  tab = open_blank_tab()
+  tab.add_touch_screen()
+  tab.resize(width, height)
+  tab.set_frame_rate(4)
+  tab.visit("/")
+  tab.tap("Start Monday's round")
+  tab
+}
+
 pub fn start_day(day: Str) -> BrowserTab {
   tab = open_menu()
   tab.click(day)

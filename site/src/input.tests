@@ -1,6 +1,7 @@
 import test_tabs { BrowserTab, css, wait }
 import ./helpers {
-  can_wave, figure, is_held, open_menu, past_and_following, start_lane, start_monday, stop_after,
+  can_wave, figure, is_held, open_menu, past_and_following, start_lane, start_monday,
+  start_monday_on_phone, stop_after,
 }
 
 with test_tabs
@@ -215,4 +216,22 @@ test "a finger on the dimmed button neither holds the truck nor lets it go" {
   tab.finger_down(css("#hold"), 20.0, 20.0, finger: 2)
   tab.finger_up()
   expect is_held(tab)
+}
+
+test "a finger that's holding as the round ends leaves the report open, and a fresh tap works" {
+  set_time_limit(240s)
+  (width, height, x, y, holding) = each(
+    (320, 568, 210.0, 503.0, 500ms),
+    (320, 568, 210.0, 503.0, 2s),
+    (390, 844, 284.0, 596.0, 500ms),
+  )
+  tab = start_monday_on_phone(width, height)
+  wait(78250ms)
+  tab.finger_down(css("main"), x, y)
+  expect is_held(tab)
+  wait(holding)
+  tab.finger_up()
+  expect figure(tab, "verdict").starts_with("You finished with 50 honks and 42 seconds to spare.")
+  tab.tap("On to Tuesday")
+  expect tab.is_visible("Start Tuesday's round")
 }
