@@ -1,7 +1,7 @@
 import test_tabs { BrowserTab, css, wait }
 import ./helpers {
   can_wave, figure, is_held, open_menu, past_and_following, start_lane, start_monday,
-  start_monday_on_phone, stop_after,
+  start_monday_on_phone, stop_after, wait_for_report,
 }
 
 with test_tabs
@@ -234,4 +234,83 @@ test "a finger that's holding as the round ends leaves the report open, and a fr
   expect figure(tab, "verdict").starts_with("You finished with 50 honks and 42 seconds to spare.")
   tab.tap("On to Tuesday")
   expect tab.is_visible("Start Tuesday's round")
+}
+
+type Pointer = finger | mouse
+
+// Presses whatever is at this spot of the screen. All that's outside a card belongs to the card.
+fn press_screen(tab: BrowserTab, pointer: Pointer, x: F64, y: F64) {
+  target = css(if tab.count(css("dialog")) > 0 { "dialog" } else { "main" })
+  box = tab.bounding_box(target)
+  match pointer {
+    :finger => tab.finger_down(target, x - box.x, y - box.y)
+    :mouse => {
+      tab.point_at(target, x - box.x, y - box.y)
+      tab.pointer_down()
+    }
+  }
+}
+
+fn lift(tab: BrowserTab, pointer: Pointer) {
+  if pointer == :finger { tab.finger_up() } else { tab.pointer_up() }
+}
+
+type Card = pause_card | report | menu
+
+// Goes from a round to the screen that comes before this card.
+fn approach(tab: BrowserTab, card: Card) {
+  if card == :menu { tab.click("Pause") }
+}
+
+fn bring_up(tab: BrowserTab, card: Card) {
+  match card {
+    :pause_card => tab.press("escape")
+    :report => wait_for_report(tab)
+    :menu => tab.press_in("Menu", "enter")
+  }
+}
+
+// The middle of each thing that can be chosen on the card that's showing, and a spot outside it.
+fn spots_on_card(tab: BrowserTab) -> List<(F64, F64)> {
+  boxes = tab.bounding_boxes(css(":is(dialog, section) :is(button, summary)"))
+  boxes.map(box => (box.x + box.width / 2.0, box.y + box.height / 2.0)) + [(3.0, 140.0)]
+}
+
+test "a finger or a mouse that's down before a card opens chooses nothing, wherever it is" {
+  set_time_limit(5m)
+  (card, pointer) = (each(Card.all), each(Pointer.all))
+  tab = start_monday_on_phone(320, 568)
+  approach(tab, card)
+  bring_up(tab, card)
+  for (x, y) in spots_on_card(tab) {
+    tab.reload()
+    tab.tap("Start Monday's round")
+    approach(tab, card)
+    press_screen(tab, pointer, x, y)
+    bring_up(tab, card)
+    wait(500ms)
+    shown = tab.screen()
+    lift(tab, pointer)
+    expect tab.screen() == shown
+  }
+}
+
+test "a key that's been down since the round presses nothing on the menu" {
+  set_time_limit(120s)
+  key = each("space", "enter", "down", "r")
+  tab = start_monday()
+  tab.key_down(key)
+  tab.click("Pause")
+  tab.click("Menu")
+  expect_no_second_press(tab, key)
+}
+
+test "a press outside the pause card chooses nothing, so the card stays" {
+  pointer = each(Pointer.all)
+  tab = start_monday()
+  tab.press("escape")
+  wait(1s)
+  press_screen(tab, pointer, 3.0, 140.0)
+  lift(tab, pointer)
+  expect tab.is_visible("Tea break")
 }
