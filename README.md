@@ -12,6 +12,8 @@ It's written in Stet, whose pages are experimental. It has only been tried in Ch
 
 **Hold** Space, the down arrow, the big button or the picture to tuck onto the shoulder, and let go to rejoin. During a round, W waves, Escape pauses, R starts again and M mutes. Pausing or starting again lets go of the button.
 
+A **card** (the menu, the pause card or a report) stays until you choose something on it, with a press that began after it opened. A finger, mouse button or key that was already down chooses nothing, and nor does a press outside the card. A fresh Escape leaves the pause card or a report.
+
 - The **beam** is the empty road that the first driver can see, and the **pin** is how much they want before they'll pass a parked truck. The beam is green when stopping now would let them go, and otherwise the **mirror**, by the button, says what's stopping them.
 - The shoulder is **green** where stopping your cab would give that driver enough view, unless something is coming. Stop near its start, since those behind may need more. The last few meters before the depot are never painted.
 - A **face** shows each driver's patience. The scoreboard has a row of them, one for each car that's still following, with the front one on the left.
@@ -91,7 +93,8 @@ These are also **only tested**:
 - The foreman ignores the player's holding, and saves nothing.
 - With no stops or waves, each day's honks and Spare are what they always were.
 - The row of faces.
-- The page's clock, its controls and some of its pixels. A key that's held as a card opens doesn't close it.
+- The page's clock, its controls and some of its pixels.
+- A key, finger or mouse button that's down as a card opens chooses nothing on it. The finger and the mouse are tried on each button of each card.
 - No panel covers another from 321 to 961 pixels wide, and on nine screens a honk is always placed where it shows.
 - The menu, the weekend's card, the controls, 16 faces, the pause card and three reports fit five sizes of phone, down to 320 by 568 either way up, with nothing cut off by its card. On a short screen, the weekend's card leaves out the instructions.
 
@@ -102,6 +105,6 @@ No test times a lane's opening. Measured by hand in Chromium on a four-core mach
 - `site/src/rules/` is the game, with no vars or views. Its `order.stet` never runs, and only spells out what a tick or a wave may do to the order of the cars.
 - For a weekend lane, `weekend.stet` sets its size and limits from the number, `draft.stet` sketches roads to fit, and `inspection.stet` keeps the first fair one. `foreman.stet` plans a winning drive, and `homeward.stet` works out Spare.
 - `site/src/art/` draws the canvas, and `site/src/views/` is the markup over it.
-- `game.stet` holds the state, `input.stet` reads keys and pointers, and `sound.stet` makes the noise.
+- `game.stet` holds the state, `input.stet` reads keys and pointers, `presses.stet` drops a click whose press began on an earlier screen, and `sound.stet` makes the noise.
 
 The page uses Stet's look, icons, dialog and shortcuts. It leaves out toasts, since a honk belongs beside the car that made it; tooltips, since a finger can't hover; and the data table, since the report shows the parade as a picture. The key that's held is read by hand, because shortcuts don't report a release. "Wave on" acts as a pointer lands, because a second finger makes no click.

@@ -3,6 +3,7 @@ import ./art/camera { Subject }
 import ./art/scene { Scene }
 import ./game
 import ./input
+import ./presses { drop_stale_clicks }
 import ./views/cab { Cab }
 import ./views/menu { Menu }
 import ./views/paused { Paused }
@@ -24,6 +25,7 @@ fn animate(canvas: HTMLCanvasElement) {
 view Page() {
   <main
     class="light"
+    on.mount={drop_stale_clicks()}
     on.keydown={input.key_down(event)}
     on.keyup={input.key_up(event)}
     on.pointerup={input.pointer_up(event)}

@@ -18,6 +18,10 @@ pub type Phase = menu | playing | paused | finished
 pub type Grip = key(code: Text) | pointer(id: Int)
 
 pub var phase = Phase.menu
+
+// This goes up whenever a card opens or closes.
+pub var screen_number = 0
+
 pub var round = demonstration(Round(:monday))
 var grips = Set<Grip>()
 
@@ -76,6 +80,7 @@ pub fn resume() {
 
 // The page doesn't hear a key that's let go in another window.
 fn enter(next: Phase) {
+  if next != @phase { @screen_number += 1 }
   @phase = next
   @grips.clear()
 }

@@ -17,8 +17,13 @@ var listener = Listener()
 fn is_hold_key(event: KeyEvent) -> Bool { event.key == " " or event.key == "ArrowDown" }
 
 pub fn key_down(event: KeyEvent) {
-  if game.phase != :playing { return }
-  if is_hold_key(event) { hold_key(event) } else { run_shortcut(event) }
+  if game.phase != :playing {
+    ignore_repeat(event)
+  } else if is_hold_key(event) {
+    hold_key(event)
+  } else {
+    run_shortcut(event)
+  }
 }
 
 pub fn run_shortcut(event: KeyEvent) {

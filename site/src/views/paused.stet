@@ -4,7 +4,7 @@ import ../game
 import ../input
 
 pub view Paused() {
-  <dialog.Dialog
+  <dialog.AlertDialog
     aria-label="Paused"
     on.close={game.resume()}
     on.keydown={
@@ -23,5 +23,5 @@ pub view Paused() {
       <button on.click={game.start()}>"Start again"</button>
       <button class="primary" autofocus on.click={game.resume()}>"Carry on"</button>
     </footer>
-  </dialog.Dialog>
+  </dialog.AlertDialog>
 }
