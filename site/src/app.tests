@@ -1,12 +1,13 @@
 import test_tabs { BoundingBox, BrowserTab, TestColor, css, wait }
 import ./art/camera { follow }
 import ./art/effects { call_spot, shout_spot }
-import ./art/figures { truck_pose }
+import ./art/figures { lagging, truck_pose }
 import ./helpers {
   can_wave, figure, is_held, open_menu, past_and_following, start_day, start_lane, start_monday,
   stop_after, wait_for_report,
 }
 import ./rules/foreman { plan_for }
+import ./rules/inspection { open_lane }
 import ./rules/round { Round }
 import ./rules/units { second, to_meters }
 import ./rules/week { Day }
@@ -397,4 +398,35 @@ test "a long line in the mirror leaves room for the wave's button, and for a hon
       else panic("two spots")
     expect lowest + 8.0 < tab.bounding_box(css("#mirror")).y
   }
+}
+
+test "on a small phone on its side, the scoreboard doesn't hide the truck at the top of a bend" {
+  set_time_limit(240s)
+  (number, driving, holding) = each((111, 160, 0), (9, 450, 0), (236, 500, 0), (111, 160, 100))
+  tab = open_menu()
+  tab.resize(568, 320)
+  start_lane(tab, number)
+  wait(driving * 1s / second)
+  if holding > 0 { tab.key_down("space") }
+  wait(holding * 1s / second)
+
+  var round = open_lane(number)
+  for tick in 0..driving + holding { round.step(tick >= driving) }
+  traffic = round.traffic
+  camera = follow(traffic.lane, lagging(traffic.truck.nose, traffic.truck.speed, 1.0), 568.0, 320.0)
+  truck = truck_pose(traffic, 1.0)
+  roof = camera.to_screen(truck.moved(forward: -1.45).at)
+  expect name_of(tab.color_at(css("#lane"), roof.x, roof.y)) == "orange"
+
+  half = 4.0 * camera.scale
+  middle = camera.to_screen(truck.at)
+  box = BoundingBox {
+    x: middle.x - half,
+    y: middle.y - half,
+    width: 2.0 * half,
+    height: 2.0 * half,
+  }
+
+  expect is_inside(box, screen_box(568, 320))
+  expect not tab.bounding_boxes(css(".panel, #hold")).any(panel => panel.overlaps(box))
 }
