@@ -3,8 +3,8 @@ import ./art/camera { follow }
 import ./art/effects { call_spot, shout_spot }
 import ./art/figures { lagging, truck_pose }
 import ./helpers {
-  can_wave, figure, is_held, open_menu, past_and_following, start_day, start_lane, start_monday,
-  stop_after, wait_for_report,
+  can_wave, figure, is_held, open_menu, past_and_following, screens, start_day, start_lane,
+  start_monday, stop_after, wait_for_report,
 }
 import ./rules/foreman { plan_for }
 import ./rules/inspection { open_lane }
@@ -429,4 +429,17 @@ test "on a small phone on its side, the scoreboard doesn't hide the truck at the
 
   expect is_inside(box, screen_box(568, 320))
   expect not tab.bounding_boxes(css(".panel, #hold")).any(panel => panel.overlaps(box))
+}
+
+test "with 16 faces showing, the panels keep to the room that the camera's tests leave for them" {
+  set_time_limit(5m)
+  tab = open_menu()
+  start_lane(tab, 7)
+  while figure(tab, "following") != "16" { wait(1s) }
+  for screen in screens {
+    tab.resize(screen.width, screen.height)
+    for box in tab.bounding_boxes(css(".panel, #hold")) {
+      expect box.y + box.height <= F64(screen.top) or box.y >= F64(screen.height - screen.bottom)
+    }
+  }
 }

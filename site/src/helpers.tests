@@ -58,3 +58,22 @@ pub fn past_and_following(tab: BrowserTab) -> (Text, Text) {
 pub fn can_wave(tab: BrowserTab) -> Bool { tab.attribute("Wave on", "aria-disabled") == "false" }
 
 pub fn is_held(tab: BrowserTab) -> Bool { tab.attribute(css("#hold"), "aria-pressed") == "true" }
+
+// A screen's size, and how many pixels the panels cover from its top and from its bottom.
+pub data Screen { width: Int, height: Int, top: Int, bottom: Int }
+
+// The panels were measured in Chromium with a 20 px font, 16 faces and the mirror's longest line.
+pub const screens: List<Screen> = [
+  Screen { width: 568, height: 320, top: 113, bottom: 99 },
+  Screen { width: 320, height: 568, top: 128, bottom: 132 },
+  Screen { width: 640, height: 360, top: 116, bottom: 59 },
+  Screen { width: 740, height: 360, top: 110, bottom: 59 },
+  Screen { width: 360, height: 640, top: 130, bottom: 132 },
+  Screen { width: 844, height: 340, top: 115, bottom: 59 },
+  Screen { width: 390, height: 844, top: 131, bottom: 132 },
+  Screen { width: 1200, height: 480, top: 116, bottom: 59 },
+  Screen { width: 641, height: 481, top: 134, bottom: 132 },
+  Screen { width: 1280, height: 500, top: 135, bottom: 132 },
+  Screen { width: 768, height: 1024, top: 120, bottom: 136 },
+  Screen { width: 1920, height: 1080, top: 143, bottom: 140 },
+]
