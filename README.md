@@ -16,6 +16,7 @@ A **card** (the menu, the pause card or a report) stays until you choose somethi
 
 - The **beam** is the empty road that the first driver can see, and the **pin** is how much they want before they'll pass a parked truck. The beam is green when stopping now would let them go, and otherwise the **mirror**, by the button, says what's stopping them.
 - The shoulder is **green** where stopping your cab would give that driver enough view, unless something is coming. Stop near its start, since those behind may need more. The last few meters before the depot are never painted.
+- The whole **truck** and its arm are on the screen and clear of every panel, all through a round, on screens from 320 by 568 either way up. On a short screen the picture slides up and down to keep them so.
 - A **face** shows each driver's patience. The scoreboard has a row of them, one for each car that's still following, with the front one on the left.
 - **Spare** is the seconds to spare that the report would give if you let go now and never held again. It says "Late" if that would miss the depot, and the round goes on.
 - **Show me,** on a report with fewer than three stars, has the foreman drive that round for three. He uses only the button, never changes it twice within half a second, and finishes with at least two seconds to spare. You can pause him but not hold for him, starting again begins your own round, and his report saves nothing.
@@ -95,6 +96,7 @@ These are also **only tested**:
 - The row of faces.
 - The page's clock, its controls and some of its pixels.
 - A key, finger or mouse button that's down as a card opens chooses nothing on it. The finger and the mouse are tried on each button of each card.
+- The truck and its arm are clear of the panels, and the picture moves smoothly. The first is tried on every day and lane at 320 by 568 either way up, and in random rounds on ten larger screens. The panels' sizes with a 20 px font were measured by hand.
 - No panel covers another from 321 to 961 pixels wide, and on nine screens a honk is always placed where it shows.
 - The menu, the weekend's card, the controls, 16 faces, the pause card and three reports fit five sizes of phone, down to 320 by 568 either way up, with nothing cut off by its card. On a short screen, the weekend's card leaves out the instructions.
 

@@ -2,6 +2,14 @@
 import math { pi }
 import ../rules/geometry { Point, Pose }
 import ../rules/lane { Lane }
+import ../rules/truck { truck_length }
+import ../rules/units { to_meters }
+
+// The truck and its arm keep within this many meters of the middle of the road beside them.
+const truck_reach = 6.3
+
+// The picture starts to give way when the truck has this many meters of room left.
+const cushion = 4.0
 
 pub data Camera {
   center: Point,
@@ -40,7 +48,35 @@ pub fn follow(
     min(width / 112.0, height / 58.0)
   }
 
-  Camera { center, width, height, scale }
+  camera = Camera { center, width, height, scale }
+  if subject == :procession { return camera }
+  camera.showing_truck(lane.pose(truck_meters - to_meters(truck_length) / 2.0).at)
+}
+
+// The most pixels that the panels cover from the top of the screen and from its bottom, with a font
+// of up to 20 px. Their real sizes change with the faces and the mirror, and would jolt the
+// picture.
+fn Camera.panel_depths(self) -> (F64, F64) {
+  if @height > 480.0 { return (145.0, 145.0) }
+  (118.0, if @width < 640.0 { 100.0 } else { 80.0 })
+}
+
+// Slides the picture up or down, so that the truck and its arm stay between the panels.
+fn Camera.showing_truck(self, truck: Point) -> Camera {
+  reach = truck_reach * @scale
+  (top, bottom) = @panel_depths()
+  y = @to_screen(truck).y
+  slide = y - ease_between(y, top + reach, @height - bottom - reach, cushion * @scale)
+  center = Pose { at: @center, heading: -@rotation() }.moved(right: slide / @scale).at
+  Camera { ..self, center }
+}
+
+// This is like a clamp, but slows the value gradually once it's within `softness` of a limit.
+fn ease_between(value: F64, low: F64, high: F64, softness: F64) -> F64 {
+  if high <= low { return (low + high) / 2.0 }
+  band = min(softness, (high - low) / 2.0)
+  free = max(low + band, min(value, high - band))
+  free + band * ((value - free) / band).tanh()
 }
 
 // On a tall screen the map is turned, so that the lane runs upward.

@@ -3,7 +3,7 @@ import ../rules/inspection { open_lane, round_for }
 import ../rules/round { Round }
 import ../rules/shift { Shift }
 import ../rules/traffic { Traffic }
-import ../rules/units { second, to_meters }
+import ../rules/units { second }
 import ../rules/week { Day }
 import ../rules/weekend { LaneNumber }
 import ./figures { truck_pose }
@@ -74,7 +74,7 @@ test "so they do from start to depot on every day and lane, on the smallest phon
   for shift in if batch == 0 { Day.all.map(day => Shift.weekday(day)) + lanes } else { lanes } {
     var round = round_for(shift)
     while round.outcome() is none {
-      round.step(round.traffic.now % (10 * second) < second)
+      round.step(round.traffic.now % (10 * second) < second and (round.spare() else 0) > 15)
       if round.traffic.now % 4 == 0 {
         for screen in screens[..2] { expect_truck_in_view(round.traffic, screen) }
       }
