@@ -138,6 +138,39 @@ test "in a blind spot the arm shows, but the driver stays put" {
   expect past_and_following(tab) == ("0", "2")
 }
 
+test "when the view is too short for a wave, the button is dimmed and W shows no arm" {
+  set_time_limit(120s)
+  tab = start_monday()
+  stop_after(tab, 21s)
+  expect figure(tab, "mirror") == "Commuter sees 43 m and wants 46 m."
+  expect figure(tab, "spare") == "32" and not can_wave(tab)
+  tab.press("w")
+  wait(500ms)
+  expect wave_marks(tab, monday_after(21 * second, 10 * second)) == (false, false)
+  wait(4500ms)
+  expect figure(tab, "past") == "0"
+}
+
+test "the button is dimmed while a car is coming, and lit again once that has gone by" {
+  set_time_limit(120s)
+  tab = start_monday()
+  stop_after(tab, 10s)
+  parked = monday_after(10 * second, 10 * second)
+  expect can_wave(tab)
+  wait(25s)
+  expect not can_wave(tab)
+  tab.press("w")
+  wait(500ms)
+  expect wave_marks(tab, parked) == (false, false)
+  wait(4500ms)
+  expect can_wave(tab) and past_and_following(tab) == ("0", "2")
+  tab.press("w")
+  wait(500ms)
+  expect wave_marks(tab, parked) == (true, true)
+  wait(4500ms)
+  expect past_and_following(tab) == ("2", "0")
+}
+
 test "a wave while the truck is driving or slowing does nothing, then or later" {
   set_time_limit(120s)
   tab = start_monday()
