@@ -264,6 +264,10 @@ pub fn Round.wave(edit self, is_holding: Bool) {
   claim identical(self, Round { ..old self, traffic: @traffic, events: @events })
   claim @honks() == old @honks()
 
+  // The button is lit, and an arm shows, just when the first driver does pull out.
+  claim old @can_wave(is_holding) == pulls_out_first_driver(before, @traffic)
+  claim (@events != old @events) == pulls_out_first_driver(before, @traffic)
+
   // At most the first driver pulls out, at no cost in time or patience.
   claim identical(@traffic, before) or pulls_out_first_driver(before, @traffic)
   claim if counts {
