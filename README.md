@@ -25,9 +25,9 @@ A **card** (the menu, the pause card or a report) stays until you choose somethi
 
 A calm driver may sit behind the parked truck for good, holding out for a few more meters. **Wave** with W, or with "Wave on" by the mirror, which a second finger can tap while the first keeps holding. Waving never lets go of the hold.
 
-- A wave counts while the truck is parked with the button held and someone is in the queue. An arm then shows at the cab's window for about a second, with "Come on!". At any other time "Wave on" is dimmed, and a wave does nothing.
+- A wave counts, and "Wave on" is lit, just when that wave would have the first driver pull out. The truck has to be parked with the button held. An arm then shows at the cab's window for about a second, with "Come on!". At any other time "Wave on" is dimmed, and a wave does nothing and shows no arm.
 - It's for the first driver, whom the mirror names. However calm they are, they give up their margin of up to 10 m and pull out at once.
-- **A wave can't make a gap long enough.** The ticket has the driver pull out at once, but the brief lets nobody pass without the visible gap that their vehicle needs, and the brief wins. If the view is too short even without the margin, a car is coming, or the pass would run into another, the arm shows and the driver stays put.
+- **A wave drops only the margin, and never makes a gap long enough.** Nobody passes without the visible gap that their vehicle needs. So "Wave on" stays dimmed if the view is too short even without the margin, a car is coming, or the pass would run into another.
 - A wave is for one driver, at the moment that it's given, and is never kept for later. One press is one wave, however long it lasts. Those behind decide for themselves, and each can have a wave on becoming first.
 - Waving costs no time or patience, though the truck waits for that pass as for any other. A round with waves earns stars and bests as usual, and one without them is just as it always was.
 - The foreman never waves, and you can't wave for him.
@@ -70,7 +70,7 @@ Three limits apply throughout:
 | A driver's view ends in the fog, at the end of the lane, or where the road first goes behind a hedge, and no sooner. It's measured from the last whole meter that they passed. | The trigonometry that lays out the road and its hedges is only tested, on the five days' roads. |
 | Holding the button slows the truck and takes it toward the shoulder. Letting go drives it back, except that it waits for anyone who pulled out while it was parked with the button held. | It doesn't wait for anyone else, such as a driver who pulled out as it slowed. How quickly it slows and sets off is only tested. |
 | A driver with any patience left passes only a truck that's parked with the button held. They also need their margin of extra road, unless they're waved on. | The margin is proved to start at 10 m and to run out with their patience. Its size in between is only tested. |
-| **A wave is for one driver, at the moment that it's given.** It counts just when the round is going, the truck is parked with the button held, and someone is in the queue. Either the first driver pulls out there and then, or nobody moves. It adds nothing to the clock, costs no patience or honks, and is never kept for later. | Waiting for the pass can still lower Spare. That one press is one wave, and that nobody can wave for the foreman, are only tested. |
+| **A wave is for one driver, at the moment that it's given.** It's offered, and counts, just when it has the first driver pull out there and then. That's when the round is going, the truck is parked with the button held, and that driver finds a pass without their margin. Any other wave changes nothing. It adds nothing to the clock, costs no patience or honks, and is never kept for later. | Waiting for the pass can still lower Spare. That the button's light and the arm follow this, that one press is one wave, and that nobody can wave for the foreman, are only tested. |
 | **Cars change order only by completing a pass.** A car leaves the queue only by pulling out, and is past only once its pass ends. Vehicles that stay in the truck's lane never overlap or change places. No passing car runs into another, or is passed on the inside by a car that joined after it. Those still following are listed in the order that they joined. | Distances are along the lane. That no two vehicles touch as they swing out and back is only tested. |
 | **Every car that joins is counted exactly once,** as past or as still following. | |
 | A car keeps its kind and never goes backward. In the queue and in a pass, it keeps within its own acceleration and top speed. In a pass, it never loses more than 2 m/s in a tick. | Nothing limits braking outside a pass, or checks how fast a car speeds away once it's past. |

@@ -126,13 +126,13 @@ test "a wave shows an arm and a bubble for about a second" {
   }
 }
 
-test "in a blind spot the arm shows, but the driver stays put" {
+test "in a blind spot no arm shows, and the driver stays put" {
   set_time_limit(120s)
   tab = start_monday()
   stop_after(tab, 0s)
   tab.press("w")
   wait(500ms)
-  expect wave_marks(tab, monday_after(0, 10 * second)) == (true, true)
+  expect wave_marks(tab, monday_after(0, 10 * second)) == (false, false)
   wait(5s)
   expect figure(tab, "mirror") == "Commuter sees 36 m and wants 56 m."
   expect past_and_following(tab) == ("0", "2")
@@ -197,23 +197,27 @@ test "nobody can wave for the foreman" {
   wait(86s)
   expect figure(tab, "honks") == "106"
   tab.click("Show me")
-  var round = Round(:wednesday), chances = 0
+  var round = Round(:wednesday), chances = 0, parked_tries = 0
   plan = plan_for(round) else panic("the foreman can win every round")
-  while figure(tab, "verdict") == "" {
-    expect not can_wave(tab)
-    tab.press("w")
+  while round.outcome() is none {
+    // W is pressed every second, and at each frame when the player's own wave would have worked.
     had_chance = round.can_wave(plan.is_holding(round.traffic.now))
-    wait(500ms)
-    if had_chance {
-      expect wave_marks(tab, round) == (false, false)
-      chances += 1
+    is_trying = had_chance or round.traffic.now % second == 0
+    if is_trying {
+      expect not can_wave(tab)
+      tab.press("w")
     }
 
-    wait(500ms)
-    for _ in 0..second { round.step(plan.is_holding(round.traffic.now)) }
+    if had_chance { chances += 1 }
+    wait(250ms)
+    for _ in 0..second / 4 { round.step(plan.is_holding(round.traffic.now)) }
+    if is_trying and round.traffic.truck.is_parked() {
+      expect wave_marks(tab, round) == (false, false)
+      parked_tries += 1
+    }
   }
 
-  expect chances > 5
+  expect chances == 5 and parked_tries > 5
   expect figure(tab, "verdict").starts_with("He finished with 0 honks and 4 seconds to spare.")
 }
 

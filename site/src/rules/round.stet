@@ -247,15 +247,23 @@ pub fn Round.step(edit self, is_holding: Bool) {
   proof order_follows(old @traffic, @traffic)
 }
 
+// Whether a wave would have the first driver pull out.
 pub fn Round.can_wave(self, is_holding: Bool) -> Bool {
-  @outcome() is none and is_holding and @traffic.truck.is_parked() and not @traffic.queue.is_empty()
+  driver = @traffic.queue.first() else return false
+  @outcome() is none
+    and is_holding
+    and @traffic.truck.is_parked()
+    and @traffic.decide(driver, :waved_on) is not none
 }
 
 // Waves the first driver on. This happens between two ticks, so there's nothing to keep for later.
 pub fn Round.wave(edit self, is_holding: Bool) {
   spec before = old @traffic
-  spec counts =
-    old @outcome() is none and is_holding and before.truck.is_parked() and before.queue.size > 0
+  spec counts = old @outcome() is none
+    and is_holding
+    and before.truck.is_parked()
+    and before.queue.size > 0
+    and before.decide(before.queue[0], :waved_on) is not none
   claim if not counts { identical(self, old self) }
   claim if counts {
     @events == old @events + [Event { tick: before.now, what: :waved }]
@@ -270,10 +278,7 @@ pub fn Round.wave(edit self, is_holding: Bool) {
 
   // At most the first driver pulls out, at no cost in time or patience.
   claim identical(@traffic, before) or pulls_out_first_driver(before, @traffic)
-  claim if counts {
-    (@traffic.queue.size < before.queue.size)
-      == (before.decide(before.queue[0], :waved_on) is not none)
-  }
+  claim (@traffic.queue.size < before.queue.size) == counts
 
   if not @can_wave(is_holding) { return }
   @traffic.wave_on()

@@ -199,6 +199,27 @@ test "each of lane 3's commuters needs a wave of their own" {
   expect past_and_following(round) == (3, 3)
 }
 
+test "of 363 ten-second stops with someone waiting, a wave is offered on the 9 where it works" {
+  set_time_limit(120s)
+  var stops = 0, offered = 0
+  for day in Day.all {
+    var driven = Round(day)
+    while driven.outcome() is none {
+      play_for(edit driven, 1, false)
+      var round = copy driven
+      play_for(edit round, 10, true)
+      waiting = round.traffic.queue.size
+      is_offered = round.can_wave(true)
+      round.wave(true)
+      expect is_offered == (round.traffic.queue.size < waiting)
+      if waiting > 0 and round.outcome() is none { stops += 1 }
+      if is_offered { offered += 1 }
+    }
+  }
+
+  expect (stops, offered) == (363, 9)
+}
+
 test "a wave does nothing before the truck is parked, with the button up, or after closing time" {
   var round = Round(:monday)
   for tick in 0..120 * second {
@@ -223,12 +244,21 @@ test "a waved driver goes just when one with no patience left would, and Spare a
   for _ in 0..5 * Int(head_start) { round.step(false) }
   for index, ticks in spells {
     for _ in 0..Int(ticks) { round.step(index % 3 != 2) }
-    if not round.can_wave(true) { continue }
+    if round.outcome() is not none
+        or not round.traffic.truck.is_parked()
+        or round.traffic.queue.is_empty() {
+      expect not round.can_wave(true)
+      continue
+    }
+
     driver = copy round.traffic.queue[0]
     would_go =
       round.traffic.decide(Car { ..driver, waited: driver.kind.patience }, :pulled_over) is not none
+    expect round.can_wave(true) == would_go
+    heard = round.events.size
     round.wave(true)
     expect round.traffic.passing.any(pass => pass.car == driver) == would_go
+    expect (round.events.size > heard) == would_go
   }
 
   expect_steady_spare(edit round, round.spare())
