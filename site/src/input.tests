@@ -314,3 +314,47 @@ test "a press outside the pause card chooses nothing, so the card stays" {
   lift(tab, pointer)
   expect tab.is_visible("Tea break")
 }
+
+fn tap_with_second_finger(tab: BrowserTab, target: Str) {
+  tab.finger_down(target, 20.0, 20.0, finger: 2)
+  tab.finger_up(finger: 2)
+}
+
+fn is_muted(tab: BrowserTab) -> Bool { tab.attribute("Mute", "aria-pressed") == "true" }
+
+// Drives Monday for ten seconds, and then a finger holds at this spot for two.
+fn held_by_finger(x: F64, y: F64) -> BrowserTab {
+  tab = start_monday_on_phone(390, 844)
+  wait(10s)
+  press_screen(tab, :finger, x, y)
+  wait(2s)
+  expect figure(tab, "spare") == "40"
+  tab
+}
+
+test "a second finger pauses, and the card stays when both have lifted" {
+  set_time_limit(240s)
+
+  // The first finger is on the big button, above the card, or where the card's buttons will be.
+  (x, y) = each((195.0, 800.0), (100.0, 200.0), (284.0, 500.0))
+  tab = held_by_finger(x, y)
+  tab.finger_down("Pause", 20.0, 20.0, finger: 2)
+  for finger in each([1, 2], [2, 1]) { tab.finger_up(finger: finger) }
+  wait(3s)
+  expect tab.is_visible("Tea break")
+  tab.tap("Carry on")
+  wait(3s)
+  expect not is_held(tab) and (figure(tab, "spare"), figure(tab, "time")) == ("40", "1:45")
+}
+
+test "a second finger mutes and unmutes, while the truck stays parked" {
+  set_time_limit(120s)
+  tab = held_by_finger(195.0, 800.0)
+  for is_off in [true, false] {
+    tap_with_second_finger(tab, "Mute")
+    wait(1s)
+    expect is_muted(tab) == is_off and is_held(tab)
+  }
+
+  expect figure(tab, "spare") == "38"
+}
