@@ -358,3 +358,49 @@ test "a second finger mutes and unmutes, while the truck stays parked" {
 
   expect figure(tab, "spare") == "38"
 }
+
+type Means = finger | mouse | enter
+
+fn press_button(tab: BrowserTab, label: Str, means: Means) {
+  match means {
+    :finger => tap_with_second_finger(tab, label)
+    :mouse => tab.click(label)
+    :enter => {
+      tab.focus(label)
+      tab.key_down("enter")
+      tab.key_repeat("enter")
+      tab.key_up("enter")
+    }
+  }
+}
+
+// Starts Monday afresh, with the sound on, and returns what the page shows after `press`.
+fn shown_after(tab: BrowserTab, holder: Str, press: fn()) -> Text {
+  tab.store(:local, "muted", none)
+  tab.reload()
+  tab.tap("Start Monday's round")
+  if holder == "finger" { tab.finger_down(css("#hold"), 20.0, 20.0) }
+  if holder == "space" { tab.key_down("space") }
+  press()
+  wait(250ms)
+  shown = tab.screen()
+  if holder == "finger" { tab.finger_up() }
+  if holder == "space" { tab.key_up("space") }
+  shown
+}
+
+test "each of the scoreboard's buttons does just what its key does, whatever presses it or holds" {
+  set_time_limit(5m)
+  holder = each("nothing", "finger", "space")
+  tab = start_monday_on_phone(480, 360)
+  buttons = commands.filter(command => tab.count(css("header [aria-label='{command.label}']")) == 1)
+  expect buttons.size == tab.count(css("header button"))
+  untouched = shown_after(tab, holder, () => {})
+  for button in buttons {
+    by_key = shown_after(tab, holder, () => tab.press(button.keys))
+    expect by_key != untouched
+    for means in Means.all {
+      expect shown_after(tab, holder, () => press_button(tab, button.label, means)) == by_key
+    }
+  }
+}
