@@ -10,7 +10,7 @@ It's written in Stet, whose pages are experimental. It has only been tried in Ch
 
 ## How to play
 
-**Hold** Space, the down arrow, the big button or the picture to tuck onto the shoulder, and let go to rejoin. During a round, W waves, Escape pauses, R starts again and M mutes. Pausing or starting again lets go of the button.
+**Hold** Space, the down arrow, the big button or the picture to tuck onto the shoulder, and let go to rejoin. During a round, W waves, Escape pauses, R starts again and M mutes. A second finger can tap Pause or Mute while the first keeps holding, and one press acts once. Pausing or starting again lets go of the button, and muting doesn't.
 
 A **card** (the menu, the pause card or a report) stays until you choose something on it, with a press that began after it opened. A finger, mouse button or key that was already down chooses nothing, and nor does a press outside the card. A fresh Escape leaves the pause card or a report.
 
@@ -94,7 +94,7 @@ These are also **only tested**:
 - The foreman ignores the player's holding, and saves nothing.
 - With no stops or waves, each day's honks and Spare are what they always were.
 - The row of faces.
-- The page's clock, its controls and some of its pixels.
+- The page's clock, its controls and some of its pixels. Pause and Mute do just what their keys do, by finger, mouse or Enter, while a finger or a key holds.
 - A key, finger or mouse button that's down as a card opens chooses nothing on it. The finger and the mouse are tried on each button of each card.
 - The truck and its arm are clear of the panels, and the picture moves smoothly. The first is tried on every day and lane at 320 by 568 either way up, and in random rounds on ten larger screens. The panels' sizes with a 20 px font were measured by hand.
 - No panel covers another from 321 to 961 pixels wide, and on nine screens a honk is always placed where it shows.
@@ -109,4 +109,4 @@ No test times a lane's opening. Measured by hand in Chromium on a four-core mach
 - `site/src/art/` draws the canvas, and `site/src/views/` is the markup over it.
 - `game.stet` holds the state, `input.stet` reads keys and pointers, `presses.stet` drops a click whose press began on an earlier screen, and `sound.stet` makes the noise.
 
-The page uses Stet's look, icons, dialog and shortcuts. It leaves out toasts, since a honk belongs beside the car that made it; tooltips, since a finger can't hover; and the data table, since the report shows the parade as a picture. The key that's held is read by hand, because shortcuts don't report a release. "Wave on" acts as a pointer lands, because a second finger makes no click.
+The page uses Stet's look, icons, dialog and shortcuts. It leaves out toasts, since a honk belongs beside the car that made it; tooltips, since a finger can't hover; and the data table, since the report shows the parade as a picture. The key that's held is read by hand, because shortcuts don't report a release. "Wave on", Pause and Mute act as a pointer lands, because a second finger makes no click.

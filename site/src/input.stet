@@ -28,12 +28,15 @@ pub fn key_down(event: KeyEvent) {
 
 pub fn run_shortcut(event: KeyEvent) {
   if event.repeat { return }
-  match @listener.press(event, commands) {
-    some(:wave) => game.wave()
-    some(:pause) => game.pause()
-    some(:restart) => game.start()
-    some(:mute) => sound.toggle()
-    none => {}
+  if @listener.press(event, commands) is some(shortcut) { run(shortcut) }
+}
+
+fn run(shortcut: Shortcut) {
+  match shortcut {
+    :wave => game.wave()
+    :pause => game.pause()
+    :restart => game.start()
+    :mute => sound.toggle()
   }
 }
 
@@ -59,14 +62,14 @@ pub fn pointer_down(event: PointerEvent) {
 
 pub fn pointer_up(event: PointerEvent) { game.release(:pointer(event.id)) }
 
-// A second finger makes no click, so a pointer waves as it lands. It leaves the focus where it is,
-// since Enter may be holding the big button.
-pub fn wave_pointer_down(event: PointerEvent) {
+// A second finger makes no click, so a round's buttons act as a pointer lands. It leaves the focus
+// where it is, since Enter may be holding the big button.
+pub fn button_down(event: PointerEvent, shortcut: Shortcut) {
   event.prevent_default()
-  if event.button == 0 { game.wave() }
+  if event.button == 0 { run(shortcut) }
 }
 
-// Only a click from a key or a screen reader has had no pointer to wave for it.
-pub fn wave_click(event: PointerEvent) {
-  if event.click_count == 0 { game.wave() }
+// Only a click from a key or a screen reader has had no pointer to act for it.
+pub fn button_click(event: PointerEvent, shortcut: Shortcut) {
+  if event.click_count == 0 { run(shortcut) }
 }

@@ -14,8 +14,8 @@ pub view Cab() {
         id="wave"
         class="panel"
         aria-disabled={not game.can_wave}
-        on.pointerdown={input.wave_pointer_down(event)}
-        on.click={input.wave_click(event)}
+        on.pointerdown={input.button_down(event, :wave)}
+        on.click={input.button_click(event, :wave)}
       >
         "Wave on"
       </button>

@@ -1,6 +1,7 @@
 // The figures along the top of the screen.
 import icons { Icon }
 import ../game
+import ../input
 import ../sound
 import ./faces { Faces }
 import ./route_map { RouteMap }
@@ -40,14 +41,15 @@ pub view Scoreboard() {
       <Faces/>
     </div>
     <div class="tools">
-      <button class="icon panel" aria-label="Pause" on.click={game.pause()}>
+      <button class="icon panel" aria-label="Pause" on.pointerdown={input.button_down(event, :pause)} on.click={input.button_click(event, :pause)}>
         <Icon name={icons.pause}/>
       </button>
       <button
         class="icon panel"
         aria-label="Mute"
         aria-pressed={sound.is_muted}
-        on.click={sound.toggle()}
+        on.pointerdown={input.button_down(event, :mute)}
+        on.click={input.button_click(event, :mute)}
       >
         <Icon name={if sound.is_muted { icons.volume_x } else { icons.volume_2 }}/>
       </button>
