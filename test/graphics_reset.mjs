@@ -1,0 +1,35 @@
+#!/usr/bin/env node
+// After the browser resets its graphics, the page looks just as it would have without the reset.
+import assert from "node:assert/strict";
+import { test } from "node:test";
+import { withPage } from "./support/chromium.mjs";
+
+// A checksum of each canvas's pixels, and the page's words.
+function look(page) {
+  return page.run(async () => {
+    const pictures = [...document.querySelectorAll("canvas")].map(async canvas => {
+      const digest = await crypto.subtle.digest("SHA-1", new TextEncoder().encode(canvas.toDataURL()));
+      return new Uint32Array(digest).join();
+    });
+
+    return { pictures: await Promise.all(pictures), words: document.body.innerText };
+  });
+}
+
+async function carryOnAfterPause(page, isReset) {
+  await page.click("Start Monday's round");
+  await page.wait(3);
+  await page.click("Pause");
+  if (isReset) await page.resetGraphics();
+  await page.click("Carry on");
+  await page.wait(2);
+  assert.equal(await page.run(() => document.querySelector("#spare").textContent), "42");
+  return look(page);
+}
+
+test("a round that was paused during the reset carries on with its road, and no trails", async () => {
+  assert.deepEqual(
+    await withPage(800, 500, page => carryOnAfterPause(page, true)),
+    await withPage(800, 500, page => carryOnAfterPause(page, false)),
+  );
+});
