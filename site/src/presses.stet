@@ -13,7 +13,10 @@ var click_pressed_on: Int? = none
 pub fn drop_stale_clicks() {
   window.on_pointerdown(event => @pressed_on[event.pointer_id] = game.screen_number, capture: true)
   window.on_pointercancel(event => _ = @pressed_on.swap_remove(event.pointer_id), capture: true)
-  window.on_pointerup(event => @click_pressed_on = @pressed_on.swap_remove(event.pointer_id), capture: true)
+  window.on_pointerup(
+    event => @click_pressed_on = @pressed_on.swap_remove(event.pointer_id),
+    capture: true,
+  )
   window.on_click(event => drop_if_stale(event), capture: true)
 }
 

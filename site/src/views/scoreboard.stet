@@ -41,7 +41,12 @@ pub view Scoreboard() {
       <Faces/>
     </div>
     <div class="tools">
-      <button class="icon panel" aria-label="Pause" on.pointerdown={input.button_down(event, :pause)} on.click={input.button_click(event, :pause)}>
+      <button
+        class="icon panel"
+        aria-label="Pause"
+        on.pointerdown={input.button_down(event, :pause)}
+        on.click={input.button_click(event, :pause)}
+      >
         <Icon name={icons.pause}/>
       </button>
       <button
