@@ -5,7 +5,7 @@ A one-button game on a 2D canvas. Your garbage truck drives itself down a windin
 It's written in Stet, whose pages are experimental. It has only been tried in Chromium.
 
     stet run --watch    # serves the page, and needs Node 22.15 or later
-    stet test           # runs the tests, some of them in Chromium
+    stet test --scripts # runs the tests, some of them in Chromium
     stet prove          # proves the claims
 
 ## How to play
@@ -97,6 +97,7 @@ These are also **only tested**:
 - The page's clock, its controls and some of its pixels. Pause and Mute do just what their keys do, by finger, mouse or Enter, while a finger or a key holds.
 - A key, finger or mouse button that's down as a card opens chooses nothing on it. The finger and the mouse are tried on each button of each card.
 - The truck and its arm are clear of the panels, and the picture moves smoothly. The first is tried on every day and lane at 320 by 568 either way up, and in random rounds on ten larger screens. The panels' sizes with a 20 px font were measured by hand.
+- After the browser resets its graphics, the whole picture comes back as it was, in a round, under a card and behind the menu, and the round is unchanged. A script in `test/` crashes Chromium's GPU process to see that.
 - No panel covers another from 321 to 961 pixels wide, and on nine screens a honk is always placed where it shows.
 - The menu, the weekend's card, the controls, 16 faces, the pause card and three reports fit five sizes of phone, down to 320 by 568 either way up, with nothing cut off by its card. On a short screen, the weekend's card leaves out the instructions.
 

@@ -21,7 +21,9 @@ pub fn Backdrop.new(pixels_per_meter: F64) -> Backdrop { Backdrop { pixels_per_m
 // `paint` is called for each new tile, and has to cover everything within `tile_reach` of a point.
 pub fn Backdrop.draw(edit self, pen: Pen, camera: Camera, paint: fn(Pen, Point)) {
   (first, last) = camera.corners()
-  @tiles.retain((place, _) => tile_of(first.x) <= place.0 <= tile_of(last.x))
+  @tiles.retain(
+    (place, tile) => tile_of(first.x) <= place.0 <= tile_of(last.x) and not is_wiped(tile)
+  )
   for column in tile_of(first.x)..=tile_of(last.x) {
     for row in tile_of(first.y)..=tile_of(last.y) {
       middle = Point { x: F64(column) * tile_meters, y: F64(row) * tile_meters }
@@ -39,6 +41,12 @@ pub fn Backdrop.draw(edit self, pen: Pen, camera: Camera, paint: fn(Pen, Point))
       )
     }
   }
+}
+
+// When the browser resets its graphics, it wipes a canvas and puts its pen back as new. A tile that
+// still has its paint has a pen that measures in meters.
+fn is_wiped(tile: HTMLCanvasElement) -> Bool {
+  tile.get_context("2d")?.get_transform().is_identity else false
 }
 
 fn tile_of(meters: F64) -> Int { (meters / tile_meters).round().to_int_clamped() }

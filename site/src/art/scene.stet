@@ -31,6 +31,9 @@ pub fn Scene.draw(edit self, canvas: HTMLCanvasElement, round: Round, subject: S
   (width, height) = (F64(canvas.client_width), F64(canvas.client_height))
   if width == 0.0 or height == 0.0 { return }
 
+  // Nothing shows while the graphics are being reset. Some browsers can't say whether they are.
+  if (pen.is_context_lost() catch _ { false }) { return }
+
   lane = round.traffic.lane
   camera = follow(
     lane,

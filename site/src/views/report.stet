@@ -60,6 +60,7 @@ fn name_after(shift: Shift, next: Shift) -> Text {
 
 fn keep_painted(canvas: HTMLCanvasElement) {
   ResizeObserver(_ => draw_parade(canvas, game.round)).observe(canvas)
+  canvas.on_contextrestored(_ => draw_parade(canvas, game.round))
 }
 
 table headline(stars: Int) -> Str {
