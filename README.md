@@ -2,7 +2,7 @@
 
 A one-button game on a 2D canvas. Your garbage truck drives itself down a winding lane, and gathers a tail of commuters, tractors and wedding guests. Pull over at the right moments, and reach the depot before it closes with as few honks as you can. There are five rounds, Monday to Friday, and 999 weekend lanes, of about two minutes each.
 
-It's written in Stet, whose pages are experimental. It has only been tried in Chromium.
+It's written in Stet, whose pages are experimental. It has only been tried in Chromium. The page isn't made for high-contrast themes, or for a browser font above 20 px.
 
     stet run --watch    # serves the page, and needs Node 22.15 or later
     stet test --scripts # runs the tests, some of them in Chromium
@@ -14,16 +14,16 @@ It's written in Stet, whose pages are experimental. It has only been tried in Ch
 
 A **card** (the menu, the pause card or a report) stays until you choose something on it, with a press that began after it opened. A finger, mouse button or key that was already down chooses nothing, and nor does a press outside the card. A fresh Escape leaves the pause card or a report.
 
-- The **beam** is the empty road that the first driver can see, and the **pin** is how much they want before they'll pass a parked truck. The beam is green when stopping now would let them go, and otherwise the **mirror**, by the button, says what's stopping them.
+- The **beam** is the empty road that the first driver can see, and the **pin** is how much they want before they'll pass a parked truck. The beam is green when stopping now looks set to let them go, and otherwise the **mirror**, by the button, says what's stopping them. Green is only a forecast: others may overtake first, or cars may come the other way.
 - The shoulder is **green** where stopping your cab would give that driver enough view, unless something is coming. Stop near its start, since those behind may need more. The last few meters before the depot are never painted.
 - The whole **truck** and its arm are on the screen and clear of every panel, all through a round, on screens from 320 by 568 either way up. On a short screen the picture slides up and down to keep them so.
 - A **face** shows each driver's patience. The scoreboard has a row of them, one for each car that's still following, with the front one on the left.
 - **Spare** is the seconds to spare that the report would give if you let go now and never held again. It says "Late" if that would miss the depot, and the round goes on.
-- **Show me,** on a report with fewer than three stars, has the foreman drive that round for three. He uses only the button, never changes it twice within half a second, and finishes with at least two seconds to spare. You can pause him but not hold for him, starting again begins your own round, and his report saves nothing.
+- **Show me,** on a report with fewer than three stars, has the foreman drive that round for three. He uses only the button, never changes it twice within half a second, and finishes with at least two seconds to spare. He may stop where the shoulder isn't green. You can pause him but not hold for him, starting again begins your own round, and his report saves nothing.
 
 ## Waving them on
 
-A calm driver may sit behind the parked truck for good, holding out for a few more meters. **Wave** with W, or with "Wave on" by the mirror, which a second finger can tap while the first keeps holding. Waving never lets go of the hold.
+A calm driver may sit behind the parked truck for good, holding out for a few more meters. **Wave** with W, or with "Wave on" by the mirror, which a second finger can tap while the first keeps holding. Waving never lets go of the hold. W isn't heard with Shift down, or on a keyboard layout without that letter.
 
 - A wave counts, and "Wave on" is lit, just when that wave would have the first driver pull out. The truck has to be parked with the button held. An arm then shows at the cab's window for about a second, with "Come on!". At any other time "Wave on" is dimmed, and a wave does nothing and shows no arm.
 - It's for the first driver, whom the mirror names. However calm they are, they give up their margin of up to 10 m and pull out at once.
@@ -36,10 +36,10 @@ A calm driver may sit behind the parked truck for good, holding out for a few mo
 
 Weekend is open from the start. It offers the lowest lane without a star, or lane 1 if all have one. You can type any number from 1 to 999, or ask for a surprise, which is any lane but the one that's showing. Anything else gets a sentence with the range, and starts nothing. A starred report leads from Friday to the weekend, and from each lane but the last to the next.
 
-- A number always gives the same road, scenery, traffic and limits, and opens within a second.
+- A number always gives the same road, scenery, traffic and limits. A lane usually opens within a second, but may take longer on a slow device.
 - A lane has 450 to 750 m to drive, 8 to 12 bins, and 8 to 16 vehicles that join. The road never runs into itself, and no scenery stands on it.
 - Each has fog, heavy oncoming traffic, several tractors or a wedding party, and some mix these.
-- Every vehicle has a view long enough to pass a parked truck, between where it joins and the depot, even while its driver is calm.
+- Every vehicle has a view long enough to pass a parked truck, between where it joins and the depot, even while its driver is calm. Its only such view may be in the unpainted meters before the depot.
 - Every lane can be won with three stars, which never allow more than 10 honks. Never stopping finishes in time, with exactly one star.
 - On at least 30 of lanes 1 to 100, stopping at every green misses three stars.
 
@@ -51,7 +51,7 @@ Weekend is open from the start. It offers the lowest lane without a star, or lan
 - Thursday's tractor stays behind, since it needs 68 m and the fog allows 54.
 - Nobody loses patience behind a parked truck, but the clock runs.
 - Cars join 48 m behind the truck, or behind the queue if that's longer, even where that's on the screen.
-- If you let go while someone is passing the parked truck, it waits for them. A car counts as following until its pass is complete.
+- If you let go, the parked truck waits only for a driver who pulled out while it was parked with the button held. It drives off beside anyone else, such as a driver who pulled out as it slowed. A car counts as following until its pass is complete.
 - Finishing in time earns one star, and few honks earn two more. The best for each day and each lane is kept in the browser. A saved best that's malformed, or has a negative figure or more time left than its round has, is ignored and costs no other. If nothing that's saved can be read, the game starts afresh, and the old text is kept under `logbook.unread`. A day's traffic is the same every time.
 
 ## The rules, and how they're checked
@@ -101,7 +101,7 @@ These are also **only tested**:
 - No panel covers another from 321 to 961 pixels wide, and on nine screens a honk is always placed where it shows.
 - The menu, the weekend's card, the controls, 16 faces, the pause card and three reports fit five sizes of phone, down to 320 by 568 either way up, with nothing cut off by its card. On a short screen, the weekend's card leaves out the instructions.
 
-No test times a lane's opening. Measured by hand in Chromium on a four-core machine, the slowest of the 999 took 0.45 seconds to show, and a typical one 0.18. Nothing checks how the sounds sound. The look of the scenery, the arm, speech bubbles and their words, confetti and fog was checked by eye.
+No test times a lane's opening. Measured by hand in Chromium on a four-core machine, the slowest of the 999 took 0.45 seconds to show, and a typical one 0.18. With the processor slowed four times, lanes took up to 1.3 seconds. Nothing checks how the sounds sound. The look of the scenery, the arm, speech bubbles and their words, confetti and fog was checked by eye.
 
 ## The code
 
