@@ -95,7 +95,7 @@ These are also **only tested**:
 - With no stops or waves, each day's honks and Spare are what they always were.
 - The row of faces.
 - The page's clock, its controls and some of its pixels. Pause and Mute do just what their keys do, by finger, mouse or Enter, while a finger or a key holds.
-- A key, finger or mouse button that's down as a card opens chooses nothing on it. The finger and the mouse are tried on each button of each card.
+- A key, finger or mouse button that's down as a card opens chooses nothing on it. The finger and the mouse are tried over the buttons of all three cards.
 - The truck and its arm are clear of the panels, and the picture moves smoothly. The first is tried on every day and lane at 320 by 568 either way up, and in random rounds on ten larger screens. The panels' sizes with a 20 px font were measured by hand.
 - After the browser resets its graphics, the whole picture comes back as it was, in a round, under a card and behind the menu, and the round is unchanged. A script in `test/` crashes Chromium's GPU process to see that.
 - No panel covers another from 321 to 961 pixels wide, and on nine screens a honk is always placed where it shows.
