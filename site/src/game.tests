@@ -1,6 +1,7 @@
-import test_tabs { css, role, wait }
+import test_tabs { BrowserTab, TestColor, css, role, wait }
 import ./helpers {
   can_wave, figure, is_held, open_menu, past_and_following, start_day, start_monday, stop_after,
+  wait_for_report,
 }
 
 with test_tabs
@@ -214,4 +215,114 @@ test "the truck waits for a van that was waved on, and the round earns its star 
   expect tab.is_visible(role(:img, "1 of 3 stars"))
   expect figure(tab, "tally") == "10 joined: 3 past, 7 still following"
   expect tab.stored(:local, "logbook") == `{"scores":{"thursday":{"honks":45,"seconds_left":16}}}`
+}
+
+// Drives Monday to its report, holding Space between each pair of seconds.
+fn monday_with_stops(stops: [(Int, Int)]) -> BrowserTab {
+  tab = start_monday()
+  var now = 0
+  for (press, release) in stops {
+    wait((press - now) * 1s)
+    tab.key_down("space")
+    wait((release - press) * 1s)
+    tab.key_up("space")
+    now = release
+  }
+
+  wait_for_report(tab)
+  tab
+}
+
+test "README.md's three stops on Monday finish with no honks and 21 seconds to spare" {
+  set_time_limit(240s)
+  tab = monday_with_stops([(15, 19), (42, 49), (76, 83)])
+  expect tab.is_visible("Toast of the village")
+  expect figure(tab, "verdict") == "You finished with 0 honks and 21 seconds to spare."
+  expect figure(tab, "tally") == "9 joined: 9 past, 0 still following"
+}
+
+test "two stops on Monday earn two stars, and the report says what a third takes" {
+  set_time_limit(240s)
+  tab = monday_with_stops([(15, 19), (42, 49)])
+  expect tab.is_visible("Only a few grumbles") and tab.is_visible("Show me")
+  expect figure(tab, "verdict")
+    == "You finished with 11 honks and 29 seconds to spare. Keep it to 2 honks for a third star."
+  expect figure(tab, "tally") == "9 joined: 5 past, 4 still following"
+}
+
+test "a report with one second to spare says so in the singular" {
+  set_time_limit(240s)
+  tab = monday_with_stops([(0, 41)])
+  expect figure(tab, "verdict").starts_with("You finished with 47 honks and 1 second to spare.")
+}
+
+test "Time turns red with 15 seconds to go" {
+  set_time_limit(240s)
+  tab = start_monday()
+  tab.key_down("space")
+  wait(104500ms)
+  expect figure(tab, "time") == "0:16" and tab.count(css(".hurry #time")) == 0
+  wait(1s)
+  expect figure(tab, "time") == "0:15" and tab.count(css(".hurry #time")) == 1
+}
+
+test "neither a first round nor an equal one is a new best, and R and M do nothing on a report" {
+  set_time_limit(240s)
+  tab = monday_with_stops([])
+  expect tab.is_visible("Quite a parade") and not tab.is_visible("Your best yet")
+  shown = tab.screen()
+  for key in ["r", "m"] {
+    tab.press(key)
+    expect tab.screen() == shown and tab.stored(:local, "muted") is none
+  }
+
+  tab.click("Try again")
+  wait_for_report(tab)
+  expect tab.is_visible("Quite a parade") and not tab.is_visible("Your best yet")
+  tab.press("escape")
+  expect figure(tab, "target") == "Three stars for 2 honks or fewer. Your best is 50."
+}
+
+test "a logbook that gives no bests is started afresh, and its old text is kept" {
+  set_time_limit(240s)
+  (damaged, kept_under) = each(
+    ("[nonsense", "logbook.unread"),
+    (`{"scorez":{"friday":{"honks":2,"seconds_left":9}}}`, "logbook.replaced"),
+  )
+  tab = open_menu()
+  tab.store(:local, "logbook", damaged)
+  tab.reload()
+  expect tab.count(css(".earned")) == 0
+  tab.click("Start Monday's round")
+  wait_for_report(tab)
+  expect tab.stored(:local, "logbook") == `{"scores":{"monday":{"honks":50,"seconds_left":42}}}`
+  expect tab.stored(:local, kept_under) == damaged
+}
+
+// The colors at 48 spots that are spread over the picture.
+fn sample_picture(tab: BrowserTab) -> List<TestColor> {
+  List.filled_by(48, i => tab.color_at(css("#lane"), F64(30 + i % 8 * 60), F64(30 + i / 8 * 60)))
+}
+
+test "reduced motion stills the picture behind the menu, but not a round" {
+  set_time_limit(120s)
+  is_reduced = each(false, true)
+  tab = open_menu()
+  tab.set_reduced_motion(is_reduced)
+  wait(1s)
+  before = sample_picture(tab)
+  wait(5s)
+  expect (sample_picture(tab) == before) == is_reduced
+  tab.click("Start Monday's round")
+  wait(6s)
+  expect (figure(tab, "time"), figure(tab, "bins")) == ("1:54", "1/9")
+}
+
+test "at one frame a second, the round slows down and skips nothing" {
+  set_time_limit(120s)
+  tab = open_menu()
+  tab.set_frame_rate(1)
+  tab.click("Start Monday's round")
+  wait(20s)
+  expect (figure(tab, "time"), figure(tab, "spare")) == ("1:55", "42")
 }

@@ -404,3 +404,15 @@ test "each of the scoreboard's buttons does just what its key does, whatever pre
     }
   }
 }
+
+test "M mutes on the pause card, and a right click neither pauses nor unmutes" {
+  tab = start_monday()
+  tab.click("Pause")
+  tab.press("m")
+  expect tab.is_visible("Tea break") and tab.stored(:local, "muted") == "true"
+  tab.click("Carry on")
+  tab.right_click("Pause")
+  tab.right_click("Mute")
+  wait(2s)
+  expect not tab.is_visible("Tea break") and figure(tab, "time") == "1:58" and is_muted(tab)
+}
