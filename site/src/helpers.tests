@@ -63,6 +63,8 @@ pub fn is_held(tab: BrowserTab) -> Bool { tab.attribute(css("#hold"), "aria-pres
 pub data Screen { width: Int, height: Int, top: Int, bottom: Int }
 
 // The panels were measured in Chromium with a 20 px font, 16 faces and the mirror's longest line.
+// These check art/panels.stet, so measure them again if a panel changes, and don't copy them from
+// it.
 pub const screens: List<Screen> = [
   Screen { width: 568, height: 320, top: 113, bottom: 99 },
   Screen { width: 320, height: 568, top: 128, bottom: 132 },

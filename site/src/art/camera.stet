@@ -4,6 +4,7 @@ import ../rules/geometry { Point, Pose }
 import ../rules/lane { Lane }
 import ../rules/truck { truck_length }
 import ../rules/units { to_meters }
+import ./panels { layout_for }
 
 // The truck and its arm keep within this many meters of the middle of the road beside them.
 const truck_reach = 6.3
@@ -53,18 +54,11 @@ pub fn follow(
   camera.showing_truck(lane.pose(truck_meters - to_meters(truck_length) / 2.0).at)
 }
 
-// The most pixels that the panels cover from the top of the screen and from its bottom, with a font
-// of up to 20 px. Their real sizes change with the faces and the mirror, and would jolt the
-// picture.
-fn Camera.panel_depths(self) -> (F64, F64) {
-  if @height > 480.0 { return (145.0, 145.0) }
-  (118.0, if @width < 640.0 { 100.0 } else { 80.0 })
-}
-
 // Slides the picture up or down, so that the truck and its arm stay between the panels.
 fn Camera.showing_truck(self, truck: Point) -> Camera {
   reach = truck_reach * @scale
-  (top, bottom) = @panel_depths()
+  layout = layout_for(@width, @height)
+  (top, bottom) = (layout.truck_top, layout.truck_bottom)
   y = @to_screen(truck).y
   slide = y - ease_between(y, top + reach, @height - bottom - reach, cushion * @scale)
   center = Pose { at: @center, heading: -@rotation() }.moved(right: slide / @scale).at

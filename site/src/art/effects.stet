@@ -10,6 +10,7 @@ import ./brush { Pen, cream, ink, line, placed, polygon, slab, write }
 import ./camera { Camera }
 import ./figures { Figure, age_of, ease, truck_pose }
 import ./garbage_truck { cab_window, draw_arm }
+import ./panels { bubble_side, layout_for }
 
 const shout_seconds = 1.1
 const thanks_seconds = 1.3
@@ -93,10 +94,11 @@ pub fn shout_spot(camera: Camera, car: Pose) -> Point {
 }
 
 fn clear_of_panels(camera: Camera, spot: Point) -> Point {
-  is_mirror_beside_button = camera.height <= 480.0 <= camera.width
-  highest = if camera.height <= 480.0 { 120.0 } else { 140.0 }
-  lowest = camera.height - if is_mirror_beside_button { 85.0 } else { 150.0 }
-  Point { x: max(55.0, min(spot.x, camera.width - 55.0)), y: max(highest, min(spot.y, lowest)) }
+  layout = layout_for(camera.width, camera.height)
+  Point {
+    x: max(bubble_side, min(spot.x, camera.width - bubble_side)),
+    y: max(layout.bubble_top, min(spot.y, camera.height - layout.bubble_bottom)),
+  }
 }
 
 // Grows as `progress` leaves 0, and shrinks away as it nears 1.

@@ -1,3 +1,4 @@
+/* The canvas leaves room for these panels. If their heights or breakpoints change, see art/panels.stet. */
 footer {
   position: absolute;
   inset: auto var(--edge) var(--edge);
