@@ -3,7 +3,7 @@ import browser
 import math { pi }
 import ../rules/geometry { Pose }
 import ../rules/round { Round }
-import ./brush { Pen, disc, ink, line, placed, shadow, shadow_of, slab }
+import ./brush { Pen, disc, ink, line, placed, shadow, shadow_of, slab, yellow }
 import ./figures { age_of, truck_pose }
 
 const curb_offset = 5.7
@@ -28,7 +28,7 @@ fn draw_lift(pen: Pen, curb: Pose, truck: Pose, progress: F64) {
   bin = Pose { ..curb, at: curb.at.toward(truck.moved(forward: 0.4, right: 0.5).at, height) }
   arm = [truck.moved(forward: 0.4, right: 1.1).at, bin.at]
   line(pen, ink, 0.5, arm)
-  line(pen, "#ffd83d", 0.26, arm)
+  line(pen, yellow, 0.26, arm)
   draw_bin(pen, bin, progress < 0.5, size: 1.0 + 0.4 * height)
 }
 

@@ -1,13 +1,30 @@
-// Simple shapes. Each is placed by its middle.
+// The pen, the colors that the pictures share, and simple shapes. Each is placed by its middle.
 import browser
 import math { tau }
 import ../rules/geometry { Point, Pose }
 
 pub type Pen = CanvasRenderingContext2D
 
+// The panels get these three colors from style.css.
 pub const ink = "#26302a"
 pub const cream = "#fffaf0"
+pub const yellow = "#ffd83d"
+
+// A honk is written in this, on yellow.
+pub const honk_red = "#b3261a"
 pub const shadow = "rgb(24 44 40 / 0.24)"
+
+// Gives the canvas enough pixels to be sharp, and has the pen measure in CSS pixels. Returns how
+// many of the one there are across the other.
+pub fn fit(canvas: HTMLCanvasElement, pen: Pen) -> F64 {
+  sharpness = min(window.device_pixel_ratio, 2.0)
+  width = (F64(canvas.client_width) * sharpness).ceil().to_int_clamped()
+  height = (F64(canvas.client_height) * sharpness).ceil().to_int_clamped()
+  if canvas.width != width { canvas.width = width }
+  if canvas.height != height { canvas.height = height }
+  pen.set_transform(sharpness, 0, 0, sharpness, 0, 0)
+  sharpness
+}
 
 pub fn disc(pen: Pen, color: Str, x: F64, y: F64, radius: F64) {
   pen.fill_style = color

@@ -1,7 +1,9 @@
 // The buildings along the lane. Each one's pose faces along the road.
 import browser
 import ../rules/geometry { Point, Pose }
-import ./brush { Pen, cream, disc, ink, placed, polygon, segment, shadow, shadow_of, slab, write }
+import ./brush {
+  Pen, cream, disc, ink, placed, polygon, segment, shadow, shadow_of, slab, write, yellow,
+}
 import ./palette { Palette }
 
 const gravel = "#d9c9a0"
@@ -57,7 +59,7 @@ pub fn draw_church(pen: Pen, pose: Pose) {
       Point { x: -2.1, y: 2.1 },
     ])
     segment(pen, "#77879b", 0.14, (-2.0, -2.0), (2.0, 2.0))
-    disc(pen, "#ffd83d", 0.0, 0.0, 0.4)
+    disc(pen, yellow, 0.0, 0.0, 0.4)
   })
 }
 

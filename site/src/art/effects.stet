@@ -6,7 +6,7 @@ import ../rules/car { Kind }
 import ../rules/geometry { Point, Pose }
 import ../rules/round { Round }
 import ../rules/units { to_meters }
-import ./brush { Pen, cream, ink, line, placed, polygon, slab, write }
+import ./brush { Pen, cream, honk_red, ink, line, placed, polygon, slab, write, yellow }
 import ./camera { Camera }
 import ./figures { Figure, age_of, ease, truck_pose }
 import ./garbage_truck { cab_window, draw_arm }
@@ -16,7 +16,7 @@ const shout_seconds = 1.1
 const thanks_seconds = 1.3
 const wave_seconds = 1.1
 const confetti_seconds = 5.0
-const confetti_colors: List<Text> = ["#f0699b", "#ffffff", "#ffd83d", "#8fd3ff", "#c3a2ff"]
+const confetti_colors: List<Text> = ["#f0699b", "#ffffff", yellow, "#8fd3ff", "#c3a2ff"]
 
 table voice(kind: Kind) -> (Str, Str) {
   :commuter    => ("HONK!", "Thanks!")
@@ -117,9 +117,9 @@ fn draw_shout(pen: Pen, word: Str) {
     Point { x: half_width * reach * angle.cos(), y: 26.0 * reach * angle.sin() }
   })
 
-  polygon(pen, "#ffd83d", burst)
+  polygon(pen, yellow, burst)
   line(pen, ink, 2.0, burst)
-  write(pen, "#b3261a", 15, word, 0.0, 1.0)
+  write(pen, honk_red, 15, word, 0.0, 1.0)
 }
 
 fn draw_bubble(pen: Pen, word: Str) {

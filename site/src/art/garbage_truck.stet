@@ -2,7 +2,7 @@
 import browser
 import math { tau }
 import ../rules/geometry { Point, Pose }
-import ./brush { Pen, cream, disc, ink, placed, segment, shadow, shadow_of, slab }
+import ./brush { Pen, cream, disc, ink, placed, segment, shadow, shadow_of, slab, yellow }
 import ./cars { draw_blinker, glass, sides }
 
 pub const truck_width = 2.7
@@ -36,7 +36,7 @@ fn draw_container(pen: Pen) {
   disc(pen, "#6d7a70", 0.15, -0.3, 0.36)
   disc(pen, "#cfd6cb", 0.65, 0.25, 0.32)
 
-  slab(pen, "#ffd83d", -3.0, 0.0, 0.8, 2.4, corner: 0.15)
+  slab(pen, yellow, -3.0, 0.0, 0.8, 2.4, corner: 0.15)
   for y in [-0.9, -0.25, 0.4] { segment(pen, ink, 0.2, (-3.25, y), (-2.75, y + 0.5)) }
 }
 

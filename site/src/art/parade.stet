@@ -5,13 +5,17 @@ import ../rules/geometry { Point, Pose }
 import ../rules/round { Round }
 import ../rules/truck { truck_length }
 import ../rules/units { to_meters }
-import ./brush { Pen, disc, ink, slab, write }
+import ./brush { Pen, disc, fit, honk_red, ink, slab, write, yellow }
 import ./cars { draw_car }
 import ./garbage_truck { draw_truck }
-import ./scene { fit }
+import ./palette { palette_for }
+import ./road { tarmac }
 
 // There are this many meters between one vehicle and the next.
 const spacing = 2.0
+
+// The portrait is taken in the same season, whatever the round's was.
+const verge = palette_for(:monday).verge
 
 type Marcher = truck | car(Car, honks: Int)
 
@@ -33,7 +37,7 @@ pub fn draw_parade(canvas: HTMLCanvasElement, round: Round) {
   _ = fit(canvas, pen)
   (width, height) = (F64(canvas.client_width), F64(canvas.client_height))
   all = marchers(round)
-  slab(pen, "#aed374", width / 2.0, height / 2.0, width, height)
+  slab(pen, verge, width / 2.0, height / 2.0, width, height)
 
   // The parade takes two rows, with its front half on top.
   (back, front) = (all[..all.size / 2], all[all.size / 2..])
@@ -45,7 +49,7 @@ pub fn draw_parade(canvas: HTMLCanvasElement, round: Round) {
 fn length_of(row: [Marcher]) -> F64 { row.sum(marcher => marcher.room()) }
 
 fn draw_row(pen: Pen, row: [Marcher], width: F64, y: F64, scale: F64) {
-  slab(pen, "#74777d", width / 2.0, y, width, 3.8 * scale)
+  slab(pen, tarmac, width / 2.0, y, width, 3.8 * scale)
   var left = (width - scale * length_of(row)) / 2.0
   for marcher in row {
     draw_marcher(pen, marcher, Point { x: left + scale * marcher.room() / 2.0, y }, scale)
@@ -67,7 +71,7 @@ fn draw_marcher(pen: Pen, marcher: Marcher, at: Point, scale: F64) {
   if marcher is :car(_, honks) and honks > 0 {
     y = at.y - 1.9 * scale - 12.0
     disc(pen, ink, at.x, y, 10.5)
-    disc(pen, "#ffd83d", at.x, y, 9.0)
-    write(pen, "#b3261a", 11, "{honks}", at.x, y + 0.5)
+    disc(pen, yellow, at.x, y, 9.0)
+    write(pen, honk_red, 11, "{honks}", at.x, y + 0.5)
   }
 }

@@ -5,6 +5,8 @@ import ../rules/lane { Lane, hedge_offset }
 import ./brush { Pen, cream, ink, line, placed, slab }
 import ./palette { Palette }
 
+pub const tarmac = "#74777d"
+
 pub const lane_offset = 1.5
 pub const shoulder_offset = 3.9
 
@@ -26,7 +28,7 @@ pub fn draw_road(pen: Pen, lane: Lane, palette: Palette) {
   line(pen, palette.verge, 2.0 * hedge_offset + 2.0, middle)
   line(pen, "#d9c9a0", 1.9, strip(lane, from, to, shoulder_offset))
   line(pen, "#c2b693", 6.7, middle)
-  line(pen, "#74777d", 6.1, middle)
+  line(pen, tarmac, 6.1, middle)
   for side in [-lane_offset, lane_offset] { line(pen, "#7b7e84", 1.7, strip(lane, from, to, side)) }
 
   pen.save()

@@ -7,7 +7,7 @@ import ../rules/units { to_meters }
 import ../rules/traffic { Traffic }
 import ./backdrop { Backdrop, tile_reach }
 import ./bins { draw_bins }
-import ./brush { Pen, placed }
+import ./brush { Pen, fit, placed }
 import ./cars { draw_blinker, draw_car }
 import ./countryside { Countryside, countryside_for }
 import ./effects { draw_confetti, draw_fog, draw_voices, draw_wave }
@@ -106,18 +106,6 @@ fn draw_vehicles(pen: Pen, traffic: Traffic, lag: F64) {
   }
 
   draw_truck(pen, truck_pose(traffic, lag), traffic.truck.tuck > 0, seconds)
-}
-
-// Gives the canvas enough pixels to be sharp, and has the pen measure in CSS pixels. Returns how
-// many of the one there are across the other.
-pub fn fit(canvas: HTMLCanvasElement, pen: Pen) -> F64 {
-  sharpness = min(window.device_pixel_ratio, 2.0)
-  width = (F64(canvas.client_width) * sharpness).ceil().to_int_clamped()
-  height = (F64(canvas.client_height) * sharpness).ceil().to_int_clamped()
-  if canvas.width != width { canvas.width = width }
-  if canvas.height != height { canvas.height = height }
-  pen.set_transform(sharpness, 0, 0, sharpness, 0, 0)
-  sharpness
 }
 
 fn look_through(pen: Pen, camera: Camera) {
