@@ -1,13 +1,12 @@
 // The marks that show what the drivers are thinking.
 import browser
-import math { tau }
 import ../rules/advice { Outlook, good_stretches }
 import ../rules/car { Car }
-import ../rules/geometry { Point, Pose }
+import ../rules/geometry { Point }
 import ../rules/lane { Lane }
 import ../rules/traffic { Traffic }
 import ../rules/units { meter, to_meters }
-import ./brush { Pen, cream, disc, ink, line, placed, polygon, segment }
+import ./brush { Pen, cream, disc, ink, placed, polygon, segment }
 import ./figures { lagging }
 import ./road { shoulder_offset, strip }
 
@@ -49,29 +48,4 @@ pub fn draw_sight(pen: Pen, lane: Lane, view: Outlook, lag: F64) {
 
 fn band(lane: Lane, from: F64, to: F64, left: F64, right: F64) -> List<Point> {
   strip(lane, from, to, left) + strip(lane, from, to, right).reversed()
-}
-
-// A face whose smile fades as the ring around it runs down. This is drawn in pixels.
-pub fn draw_mood(pen: Pen, car: Car, at: Point, size: F64) {
-  placed(pen, Pose { at, heading: 0.0 }, () => {
-    pen.scale(size, size)
-    draw_face(pen, F64(car.patience_left()) / F64(car.kind.patience))
-  })
-}
-
-fn draw_face(pen: Pen, calm: F64) {
-  disc(pen, ink, 0.0, 0.0, 13.0)
-  pen.stroke_style = cream
-  pen.line_width = 2.2
-  pen.begin_path()
-  pen.arc(0.0, 0.0, 11.0, -tau / 4.0, tau * (calm - 0.25))
-  pen.stroke()
-
-  disc(pen, "hsl({4.0 + 110.0 * calm} 90% 64%)", 0.0, 0.0, 9.0)
-  for x in [-3.0, 3.0] { disc(pen, ink, x, -2.2, 1.25) }
-  smile = 2.0 * calm - 1.0
-  mouth =
-    [-1.0, -0.5, 0.0, 0.5, 1.0].map(x => Point { x: 3.8 * x, y: 3.6 + smile * (1.2 - 2.4 * x * x) })
-
-  line(pen, ink, 1.5, mouth)
 }

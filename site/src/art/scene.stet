@@ -11,10 +11,11 @@ import ./brush { Pen, fit, placed }
 import ./cars { draw_blinker, draw_car }
 import ./countryside { Countryside, countryside_for }
 import ./effects { draw_confetti, draw_fog, draw_voices, draw_wave }
+import ./face { draw_mood }
 import ./figures { age_of, car_figures, lagging, oncoming_poses, truck_pose }
 import ./garbage_truck { draw_truck }
 import ./camera { Camera, Subject, follow }
-import ./guides { draw_good_spots, draw_mood, draw_sight }
+import ./guides { draw_good_spots, draw_sight }
 import ./palette { palette_for, season_of }
 import ./road { draw_finish_line }
 import ./scenery { draw_scenery }

@@ -1,4 +1,5 @@
 // A face for each car that's still following, since only the nearest few are on the screen.
+import ../art/face { face_color, mouth_at }
 import ../game
 import ../rules/car { Car }
 
@@ -10,19 +11,24 @@ pub view Faces() {
   </div>
 }
 
-// This matches the faces on the road. Its smile fades as the ring around it runs down.
 view Face(name: Str, percent: Int) {
   live calm = F64(percent) / 100.0
-  live smile = 2.0 * @calm - 1.0
 
   <svg viewBox="-13 -13 26 26" role="img" aria-label="{name}, {mood(percent)}">
     <circle r="13"/>
     <circle class="ring" r="11" pathLength="100" stroke-dasharray="{percent} 100"/>
-    <circle r="9" fill="hsl({4.0 + 110.0 * @calm} 90% 64%)"/>
+    (hue, saturation, lightness) = face_color(@calm)
+    <circle r="9" fill="hsl({hue} {saturation}% {lightness}%)"/>
     <circle cx="-3" cy="-2.2" r="1.4"/>
     <circle cx="3" cy="-2.2" r="1.4"/>
-    <path d="M -3.8 {3.6 - 1.2 * @smile} q 3.8 {4.8 * @smile} 7.6 0"/>
+    <path d={mouth_path(@calm)}/>
   </svg>
+}
+
+// A curve's control point is twice as far from its corners as its middle is.
+fn mouth_path(calm: F64) -> Text {
+  (corner, middle) = (mouth_at(calm, 1.0), mouth_at(calm, 0.0))
+  "M {-corner.x} {corner.y} q {corner.x} {2.0 * (middle.y - corner.y)} {2.0 * corner.x} 0"
 }
 
 // This rounds up, so that a driver who has any patience left never looks out of it.
