@@ -2,7 +2,7 @@
 // so there's nothing here to update or to reset.
 import browser
 import math { tau }
-import ../rules/car { Kind }
+import ../rules/car { Car, Kind }
 import ../rules/geometry { Point, Pose }
 import ../rules/round { Round }
 import ../rules/units { to_meters }
@@ -18,6 +18,7 @@ const wave_seconds = 1.1
 const confetti_seconds = 5.0
 const confetti_colors: List<Text> = ["#f0699b", "#ffffff", yellow, "#8fd3ff", "#c3a2ff"]
 
+// Each kind's honk, and its thanks.
 table voice(kind: Kind) -> (Str, Str) {
   :commuter    => ("HONK!", "Thanks!")
   :roadster    => ("BEEP!", "Ciao!")
@@ -33,35 +34,23 @@ pub fn draw_voices(pen: Pen, round: Round, figures: [Figure], camera: Camera, la
   for event in round.events {
     age = age_of(event.tick, round.traffic, lag)
     if age > max(shout_seconds, thanks_seconds) { continue }
-    car = match event.what {
-      :honked(driver) | :passed(driver) => driver
-      :collected(_) | :waved => continue
-    }
-
-    figure =
-      figures.first_where(other => other.car.number == car.number) else panic("no car is lost")
-    (honk, thanks) = voice(car.kind)
-    if event.what is :honked(_) {
-      at = shout_spot(camera, figure.pose)
-      tilt = 0.12 * F64(event.tick % 3 - 1)
-      pop_up(
-        pen,
-        camera,
-        Pose { at, heading: tilt },
-        age / shout_seconds,
-        () => draw_shout(pen, honk),
-      )
-    } else {
-      at = camera.beside(figure.pose, pixels: 36.0)
-      pop_up(
-        pen,
-        camera,
-        Pose { at, heading: 0.0 },
-        age / thanks_seconds,
-        () => draw_bubble(pen, thanks),
-      )
+    match event.what {
+      :honked(car) => {
+        at = shout_spot(camera, pose_of(car, figures))
+        tilted = Pose { at, heading: 0.12 * F64(event.tick % 3 - 1) }
+        pop_up(pen, camera, tilted, age / shout_seconds, () => draw_shout(pen, voice(car.kind).0))
+      }
+      :passed(car) => {
+        at = camera.beside(pose_of(car, figures), pixels: 36.0)
+        say(pen, camera, voice(car.kind).1, at, age / thanks_seconds)
+      }
+      :collected(_) | :waved => {}
     }
   }
+}
+
+fn pose_of(car: Car, figures: [Figure]) -> Pose {
+  figures.first_where(figure => figure.car.number == car.number)?.pose else panic("no car is lost")
 }
 
 // The arm and the bubble of the latest wave. These are drawn in pixels too.
@@ -76,8 +65,7 @@ pub fn draw_wave(pen: Pen, round: Round, camera: Camera, lag: F64) {
     heading: truck.heading + camera.rotation(),
   }
 
-  bubble = Pose { at: call_spot(camera, truck), heading: 0.0 }
-  pop_up(pen, camera, bubble, progress, () => draw_bubble(pen, "Come on!"))
+  say(pen, camera, "Come on!", call_spot(camera, truck), progress)
   pop_up(pen, camera, shoulder, progress, () => draw_arm(pen, progress))
 }
 
@@ -99,6 +87,10 @@ fn clear_of_panels(camera: Camera, spot: Point) -> Point {
     x: max(bubble_side, min(spot.x, camera.width - bubble_side)),
     y: max(layout.bubble_top, min(spot.y, camera.height - layout.bubble_bottom)),
   }
+}
+
+fn say(pen: Pen, camera: Camera, words: Str, at: Point, progress: F64) {
+  pop_up(pen, camera, Pose { at, heading: 0.0 }, progress, () => draw_bubble(pen, words))
 }
 
 // Grows as `progress` leaves 0, and shrinks away as it nears 1.
