@@ -3,7 +3,7 @@ import ./art/camera { Subject }
 import ./art/scene { Scene }
 import ./game
 import ./input
-import ./presses { drop_stale_clicks }
+import ./presses { ignore_old_presses }
 import ./views/cab { Cab }
 import ./views/menu { Menu }
 import ./views/paused { Paused }
@@ -25,7 +25,7 @@ fn animate(canvas: HTMLCanvasElement) {
 view Page() {
   <main
     class="light"
-    on.mount={drop_stale_clicks()}
+    on.mount={ignore_old_presses()}
     on.keydown={input.key_down(event)}
     on.keyup={input.key_up(event)}
     on.pointerup={input.pointer_up(event)}

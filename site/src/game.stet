@@ -1,5 +1,6 @@
 // The round that's being played, and what the player is doing with it.
 import storage
+import ./presses
 import ./rules/advice { should_yield }
 import ./rules/foreman { Plan, plan_for }
 import ./rules/inspection { round_for }
@@ -18,9 +19,6 @@ pub type Phase = menu | playing | paused | finished
 pub type Grip = key(code: Text) | pointer(id: Int)
 
 pub var phase = Phase.menu
-
-// This goes up whenever a card opens or closes.
-pub var screen_number = 0
 
 pub var round = demonstration(Round(:monday))
 var grips = Set<Grip>()
@@ -78,10 +76,11 @@ pub fn resume() {
   if @phase == :paused { enter(:playing) }
 }
 
-// The page doesn't hear a key that's let go in another window.
 fn enter(next: Phase) {
-  if next != @phase { @screen_number += 1 }
+  if next != @phase { presses.note_new_screen() }
   @phase = next
+
+  // The page doesn't hear a key that's let go in another window, so no grip outlasts its screen.
   @grips.clear()
 }
 

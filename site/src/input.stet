@@ -17,16 +17,17 @@ var listener = Listener()
 fn is_hold_key(event: KeyEvent) -> Bool { event.key == " " or event.key == "ArrowDown" }
 
 pub fn key_down(event: KeyEvent) {
-  if game.phase != :playing {
-    ignore_repeat(event)
-  } else if is_hold_key(event) {
-    hold_key(event)
-  } else {
-    run_shortcut(event)
-  }
+  if game.phase != :playing { return }
+  if is_hold_key(event) { hold_key(event) } else { run_shortcut(event) }
 }
 
-pub fn run_shortcut(event: KeyEvent) {
+// The shortcuts work on the pause card too, but for Escape. The browser closes the card on that,
+// which it wouldn't do if the key had been taken as the shortcut for Pause.
+pub fn key_down_on_pause_card(event: KeyEvent) {
+  if event.key != "Escape" { run_shortcut(event) }
+}
+
+fn run_shortcut(event: KeyEvent) {
   if event.repeat { return }
   if @listener.press(event, commands) is some(shortcut) { run(shortcut) }
 }
@@ -38,11 +39,6 @@ fn run(shortcut: Shortcut) {
     :restart => game.start()
     :mute => sound.toggle()
   }
-}
-
-// A key may have been down since before a card opened, and its repeats mustn't close the card.
-pub fn ignore_repeat(event: KeyEvent) {
-  if event.repeat and event.key is " " | "Escape" { event.prevent_default() }
 }
 
 pub fn hold_key(event: KeyEvent) {

@@ -7,10 +7,7 @@ pub view Paused() {
   <dialog.AlertDialog
     aria-label="Paused"
     on.close={game.resume()}
-    on.keydown={
-      input.ignore_repeat(event)
-      if event.key != "Escape" { input.run_shortcut(event) }
-    }
+    on.keydown={input.key_down_on_pause_card(event)}
   >
     <h2>"Tea break"</h2>
     <p>"The clock has stopped, and so has everyone behind you."</p>

@@ -3,7 +3,6 @@ import browser
 import widgets/dialog
 import ../art/parade { draw_parade }
 import ../game
-import ../input
 import ../rules/round { Round }
 import ../rules/shift { Shift }
 import ./stars { StarRow }
@@ -17,7 +16,6 @@ pub view Report() {
       if game.is_foreman_driving { "The foreman's report" } else { "{@shift.label()}'s report" }
     }
     on.close={game.back_to_menu()}
-    on.keydown={input.ignore_repeat(event)}
   >
     <div class="rating"><StarRow stars={game.round.stars()}/></div>
     // The focus starts here, where a space bar that's still held down can't press anything.
