@@ -32,7 +32,7 @@ fn run_shortcut(event: KeyEvent) {
   if @listener.press(event, commands) is some(shortcut) { run(shortcut) }
 }
 
-fn run(shortcut: Shortcut) {
+pub fn run(shortcut: Shortcut) {
   match shortcut {
     :wave => game.wave()
     :pause => game.pause()
@@ -57,15 +57,3 @@ pub fn pointer_down(event: PointerEvent) {
 }
 
 pub fn pointer_up(event: PointerEvent) { game.release(:pointer(event.id)) }
-
-// A second finger makes no click, so a round's buttons act as a pointer lands. It leaves the focus
-// where it is, since Enter may be holding the big button.
-pub fn button_down(event: PointerEvent, shortcut: Shortcut) {
-  event.prevent_default()
-  if event.button == 0 { run(shortcut) }
-}
-
-// Only a click from a key or a screen reader has had no pointer to act for it.
-pub fn button_click(event: PointerEvent, shortcut: Shortcut) {
-  if event.click_count == 0 { run(shortcut) }
-}

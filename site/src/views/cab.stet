@@ -4,21 +4,16 @@ import ../input
 import ../rules/advice { Outlook, outlook }
 import ../rules/traffic { Traffic }
 import ../rules/units { meter }
+import ./shortcut_button { ShortcutButton }
 
 pub view Cab() {
   live is_clear = outlook(game.round.traffic)?.is_clear() else false
 
   <footer>
     <div class="window">
-      <button
-        id="wave"
-        class="panel"
-        aria-disabled={not game.can_wave}
-        on.pointerdown={input.button_down(event, :wave)}
-        on.click={input.button_click(event, :wave)}
-      >
+      <ShortcutButton shortcut={:wave} id="wave" class="panel" aria-disabled={not game.can_wave}>
         "Wave on"
-      </button>
+      </ShortcutButton>
       <p id="mirror" class="panel" class.clear={@is_clear}>
         {mirror_text(game.round.traffic, game.is_holding, is_foremans: game.is_foreman_driving)}
       </p>

@@ -1,10 +1,10 @@
 // The figures along the top of the screen.
 import icons { Icon }
 import ../game
-import ../input
 import ../sound
 import ./faces { Faces }
 import ./route_map { RouteMap }
+import ./shortcut_button { ShortcutButton }
 
 const hurry_seconds = 15
 
@@ -41,23 +41,17 @@ pub view Scoreboard() {
       <Faces/>
     </div>
     <div class="tools">
-      <button
-        class="icon panel"
-        aria-label="Pause"
-        on.pointerdown={input.button_down(event, :pause)}
-        on.click={input.button_click(event, :pause)}
-      >
+      <ShortcutButton shortcut={:pause} class="icon panel" aria-label="Pause">
         <Icon name={icons.pause}/>
-      </button>
-      <button
+      </ShortcutButton>
+      <ShortcutButton
+        shortcut={:mute}
         class="icon panel"
         aria-label="Mute"
         aria-pressed={sound.is_muted}
-        on.pointerdown={input.button_down(event, :mute)}
-        on.click={input.button_click(event, :mute)}
       >
         <Icon name={if sound.is_muted { icons.volume_x } else { icons.volume_2 }}/>
-      </button>
+      </ShortcutButton>
     </div>
   </header>
 }
