@@ -5,8 +5,8 @@ import ./advice { calm_gap }
 import ./car { Kind }
 import ./lane { Stretch }
 import ./round { start_line }
+import ./route { Arrival, Route, clear_visibility }
 import ./units { meter }
-import ./week { Arrival, Route, clear_visibility }
 import ./weekend { Brief }
 
 const start = start_line / meter

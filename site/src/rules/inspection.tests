@@ -1,9 +1,9 @@
 import ./advice { should_yield }
 import ./car { Kind }
 import ./foreman { expect_winning_plan }
+import ./route { Route }
 import ./traffic { Traffic }
 import ./units { meter, second }
-import ./week { Route }
 import ./weekend { lanes_up_to }
 
 fn kinds_on(round: Round) -> List<Kind> { round.route.arrivals.flat_map(arrival => arrival.kinds) }

@@ -8,11 +8,12 @@ import ./order {
   gets_past_only_by_finishing, keeps_order_on_road, leaves_queue_only_to_pass, only_joins,
   order_follows, pulls_out_first_driver, starts_only_fair_passes,
 }
+import ./route { Route, Stars }
 import ./shift { Shift }
 import ./traffic { Traffic }
 import ./truck { Drive, Truck, cruising_speed }
 import ./units { meter, second }
-import ./week { Day, Route, Stars }
+import ./week { Day }
 import ./weekend { LaneNumber, brief_for }
 
 pub const start_line = 70 * meter

@@ -1,5 +1,6 @@
 // Anything that the player can choose to drive.
-import ./week { Day, Limits }
+import ./route { Limits }
+import ./week { Day }
 import ./weekend { LaneNumber, brief_for, place_of }
 
 pub type Shift = weekday(Day) | weekend(LaneNumber)

@@ -1,4 +1,4 @@
-// Everything on the lane. The brief's rules are the claims in this file.
+// Everything on the lane. The claims in this file state SPEC.md's rules.
 import ./car { Car, Kind, following_speed }
 import ./lane { Lane }
 import ./oncoming { Oncoming, oncoming_length, visible_gap }

@@ -1,7 +1,7 @@
 // What a weekend lane's number says about it. This is quick to work out, so that the menu and the
 // logbook never have to lay out a road.
 import random { Rng }
-import ./week { Limits }
+import ./route { Limits }
 
 pub const last_lane = 999
 
@@ -14,6 +14,7 @@ pub table Trouble | label: Str               | extra_seconds: Int {
   wedding         | "a wedding party"        | 0
 }
 
+// What a lane's road and traffic have to be like. draft.stet sketches them to fit.
 pub data Brief { troubles: List<Trouble>, meters: Int, bins: Int, vehicles: Int, limits: Limits }
 
 pub fn brief_for(number: LaneNumber) -> Brief {
