@@ -1,12 +1,12 @@
 // The round that's being played, and what the player is doing with it.
 import storage
 import ./presses
-import ./rules/advice { should_yield }
 import ./rules/foreman { Plan, plan_for }
 import ./rules/inspection { round_for }
 import ./rules/logbook { Logbook, Score, read_logbook }
 import ./rules/round { Round }
 import ./rules/shift { Shift }
+import ./rules/spots { should_yield }
 import ./rules/units { meter, second }
 import ./sound
 

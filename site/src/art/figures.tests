@@ -1,7 +1,7 @@
-import ../rules/advice { should_yield }
 import ../rules/inspection { round_for }
 import ../rules/round { Round }
 import ../rules/shift { Shift }
+import ../rules/spots { should_yield }
 import ../rules/week { Day }
 import ./cars { width_of }
 import ./garbage_truck { truck_width }

@@ -1,8 +1,9 @@
 // Puts one frame of the picture together.
 import browser
-import ../rules/advice { is_close, outlook }
+import ../rules/advice { outlook }
 import ../rules/round { Round }
 import ../rules/shift { Shift }
+import ../rules/spots { is_close }
 import ../rules/units { to_meters }
 import ../rules/traffic { Traffic }
 import ./backdrop { Backdrop, tile_reach }

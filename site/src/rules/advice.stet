@@ -1,22 +1,16 @@
-// What the page tells the player about the driver at the front of the queue.
-import ./car { Car, Kind, standing_gap }
+// What the page tells the player about the driver at the front of the queue. Nothing here changes
+// how a round goes, or which lane a number gives.
+import ./car { Car, standing_gap }
 import ./lane { Lane }
 import ./oncoming { visible_gap }
-import ./pass { standing_need }
+import ./spots { is_close, is_good_spot, shortest_stop, wanted_gap }
 import ./traffic { Traffic }
-import ./truck { full_tuck, stopping_distance, truck_length }
+import ./truck { full_tuck, truck_length }
 import ./units { meter }
-
-// A driver who is farther behind the truck than this has no beam, and isn't worth stopping for.
-const close_behind = 30 * meter
-
-const shortest_stop = 2 * stopping_distance
 
 // A driver's view shrinks through each meter of the lane, and opens again at the next. It's
 // shortest when the truck that they stand behind is this far past a whole meter.
 const blindest_offset = (truck_length + standing_gap - 1) % meter
-
-const standing_needs: List<Int> = Kind.all.map(standing_need)
 
 // Whether a driver would go if the truck were parked, or else what's stopping them.
 pub type Prospect = clear | short_view | car_coming | gap_closing | waiting_turn | catching_up
@@ -87,35 +81,6 @@ fn gap_once_parked(traffic: Traffic, driver: Car) -> Int {
   visible_gap(traffic.lane, traffic.oncoming, standing, traffic.now + full_tuck - truck.tuck)
 }
 
-pub fn is_close(traffic: Traffic, driver: Car) -> Bool {
-  driver.nose >= traffic.truck.tail() - close_behind
-}
-
-fn wanted_gap(driver: Car) -> Int { standing_needs[Int(driver.kind)] + driver.margin() }
-
-// Whether the driver would see enough road if the truck parked with its nose here.
-fn is_good_spot(lane: Lane, driver: Car, truck_nose: Int) -> Bool {
-  lane.sight(truck_nose - truck_length - standing_gap) >= wanted_gap(driver)
-}
-
-pub fn calm_gap(kind: Kind) -> Int { wanted_gap(Car { number: 0, kind, nose: 0 }) }
-
-// Whether the truck could park between these two meters where a calm driver would see enough.
-pub fn has_calm_view(lane: Lane, kind: Kind, from: Int, to: Int) -> Bool {
-  spec calm = Car { number: 0, kind, nose: 0 }
-  claim if result {
-    any nose: Int {
-      from * meter <= nose < to * meter and is_good_spot(lane, calm, nose)
-    }
-  }
-
-  for spot in from..to {
-    if is_good_spot(lane, Car { number: 0, kind, nose: 0 }, spot * meter) { return true }
-  }
-
-  false
-}
-
 spec fn is_all_good(lane: Lane, driver: Car, first: Int, last: Int) -> Bool {
   every nose: Int {
     if first * meter <= nose <= last * meter { is_good_spot(lane, driver, nose) }
@@ -141,12 +106,4 @@ pub fn good_stretches(lane: Lane, driver: Car, truck_nose: Int) -> List<(Int, In
   }
 
   runs.filter(((first, last)) => (last - first) * meter >= shortest_stop)
-}
-
-// A simple player, who stops wherever that would help. It drives the truck behind the menu.
-pub fn should_yield(traffic: Traffic) -> Bool {
-  view = outlook(traffic) else return false
-  if not is_close(traffic, view.driver) { return false }
-  room = if traffic.truck.tuck > 0 { 0 } else { shortest_stop }
-  [0, room].all(ahead => is_good_spot(traffic.lane, view.driver, traffic.truck.nose + ahead))
 }

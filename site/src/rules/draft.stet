@@ -1,11 +1,11 @@
 // Sketches a road and its traffic to fit a weekend lane's brief. Nothing here is trusted to be
 // fair, since each draft is inspected before anyone drives it. Distances are meters along the lane.
 import random { Rng }
-import ./advice { calm_gap }
 import ./car { Kind }
 import ./lane { Stretch }
 import ./round { start_line }
 import ./route { Arrival, Route, clear_visibility }
+import ./spots { calm_gap }
 import ./units { meter }
 import ./weekend { Brief }
 

@@ -1,7 +1,7 @@
 // The foreman works out a three-star drive by rehearsing the round, and then only presses the
 // button at the ticks that he noted.
-import ./advice { should_yield }
 import ./round { Round }
+import ./spots { should_yield }
 import ./units { second }
 
 // He leaves more time than he needs, so that someone who copies him by eye has a fair chance.

@@ -1,10 +1,10 @@
 // A weekend lane is the first draft for its number that gives the player a fair chance.
 import random
-import ./advice { has_calm_view }
 import ./draft { draft_route }
 import ./foreman { plan_for }
 import ./round { Round }
 import ./shift { Shift }
+import ./spots { has_calm_view }
 import ./weekend { LaneNumber, brief_for }
 
 pub fn round_for(shift: Shift) -> Round {

@@ -1,7 +1,7 @@
-import ./advice { should_yield }
 import ./car { Kind }
 import ./foreman { expect_winning_plan }
 import ./route { Route }
+import ./spots { should_yield }
 import ./traffic { Traffic }
 import ./units { meter, second }
 import ./weekend { lanes_up_to }
