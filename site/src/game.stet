@@ -91,7 +91,7 @@ pub fn hold(take grip: Grip) {
 pub fn release(grip: Grip) { @grips.swap_remove(grip) }
 
 pub fn wave() {
-  if @can_wave { @round.wave(@is_holding) }
+  if not @is_foreman_driving { @round.wave(@is_holding) }
 }
 
 pub fn pass_time(seconds: F64) {

@@ -250,11 +250,7 @@ pub fn Round.step(edit self, is_holding: Bool) {
 
 // Whether a wave would have the first driver pull out.
 pub fn Round.can_wave(self, is_holding: Bool) -> Bool {
-  driver = @traffic.queue.first() else return false
-  @outcome() is none
-    and is_holding
-    and @traffic.truck.is_parked()
-    and @traffic.decide(driver, :waved_on) is not none
+  @outcome() is none and @traffic.pass_if_waved(is_holding) is not none
 }
 
 // Waves the first driver on. This happens between two ticks, so there's nothing to keep for later.
@@ -277,13 +273,9 @@ pub fn Round.wave(edit self, is_holding: Bool) {
   claim old @can_wave(is_holding) == pulls_out_first_driver(before, @traffic)
   claim (@events != old @events) == pulls_out_first_driver(before, @traffic)
 
-  // At most the first driver pulls out, at no cost in time or patience.
-  claim identical(@traffic, before) or pulls_out_first_driver(before, @traffic)
-  claim (@traffic.queue.size < before.queue.size) == counts
-
-  if not @can_wave(is_holding) { return }
-  @traffic.wave_on()
-  @events.push(Event { tick: @traffic.now, what: :waved })
+  if @outcome() is none and @traffic.wave_on(is_holding) {
+    @events.push(Event { tick: @traffic.now, what: :waved })
+  }
 }
 
 // The round as it ends, if `is_holding` works the button.

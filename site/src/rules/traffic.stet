@@ -170,20 +170,26 @@ fn Traffic.offer(self, is_holding: Bool) -> Offer {
   if is_holding and @truck.is_parked() { :pulled_over } else { :nothing }
 }
 
-// The first driver pulls out now, unless the pass itself doesn't fit.
-pub fn Traffic.wave_on(edit self) {
-  proved require @truck.is_parked() and not @queue.is_empty()
-  spec driver = (old @queue)[0]
+// The pass that the first driver would begin for a wave, which only a truck that has pulled over
+// can give.
+pub fn Traffic.pass_if_waved(self, is_holding: Bool) -> Pass? {
+  if @offer(is_holding) != :pulled_over { return none }
+  @decide(try @queue.first(), :waved_on)
+}
+
+// Has the first driver begin that pass, and returns false if there isn't one.
+pub fn Traffic.wave_on(edit self, is_holding: Bool) -> Bool {
   claim identical(self, Traffic { ..old self, queue: @queue, passing: @passing })
-  claim if (old self).decide(driver, :waved_on) is some(pass) {
-    @queue == (old @queue)[1..] and @passing == old @passing + [pass]
+  claim if (old self).pass_if_waved(is_holding) is some(pass) {
+    result and @queue == (old @queue)[1..] and @passing == old @passing + [pass]
   } else {
-    identical(self, old self)
+    not result and identical(self, old self)
   }
 
-  pass = @decide(@queue[0], :waved_on) else return
+  pass = @pass_if_waved(is_holding) else return false
   _ = @queue.remove(0)
   @passing.push(pass)
+  true
 }
 
 // One driver's decision. Anyone will pass a truck that has pulled over, but only someone who is out

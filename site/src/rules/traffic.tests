@@ -83,23 +83,23 @@ test "nobody loses patience behind a parked truck" {
 test "a wave sends a calm commuter through 45.3 m, and not through less" {
   for (visibility, passing) in [(45, 0), (46, 1)] {
     var traffic = parked_with([:commuter], visibility)
-    traffic.wave_on()
+    expect traffic.wave_on(true) == (passing == 1)
     expect traffic.passing.size == passing
   }
 }
 
 test "a wave sends nobody at an oncoming car, and is forgotten once that has gone by" {
   var traffic = parked_with([:commuter], 50, oncoming: [Oncoming { start: 390 * meter }])
-  traffic.wave_on()
+  expect not traffic.wave_on(true)
   run(edit traffic, :tuck_in, 20 * second)
   expect (traffic.queue.size, traffic.past.size) == (1, 0)
-  traffic.wave_on()
+  expect traffic.wave_on(true)
   expect traffic.passing.size == 1
 }
 
 test "a wave that the first driver can't use doesn't go to the second" {
   var traffic = parked_with([:tractor, :roadster], 66)
-  traffic.wave_on()
+  expect not traffic.wave_on(true)
   expect traffic.passing.is_empty()
   traffic.start_pass(true)
   expect traffic.passing.map(pass => pass.car.kind) == [:roadster]
@@ -108,9 +108,9 @@ test "a wave that the first driver can't use doesn't go to the second" {
 test "a driver who is being overtaken stays put for a wave" {
   var traffic = parked_with([:tractor, :roadster], 70)
   run(edit traffic, :tuck_in, 1)
-  traffic.wave_on()
+  expect not traffic.wave_on(true)
   expect kinds_of(traffic.queue) == [:tractor]
   run(edit traffic, :tuck_in, 10 * second)
-  traffic.wave_on()
+  expect traffic.wave_on(true)
   expect traffic.queue.is_empty()
 }
