@@ -3,8 +3,7 @@
 import random { Rng }
 import ./car { Kind }
 import ./lane { Stretch }
-import ./round { start_line }
-import ./route { Arrival, Route, clear_visibility }
+import ./route { Arrival, Route, clear_visibility, start_line }
 import ./spots { calm_gap }
 import ./units { meter }
 import ./weekend { Brief }

@@ -8,15 +8,13 @@ import ./order {
   gets_past_only_by_finishing, keeps_order_on_road, leaves_queue_only_to_pass, only_joins,
   order_follows, pulls_out_first_driver, starts_only_fair_passes,
 }
-import ./route { Route, Stars }
+import ./route { Route, Stars, depot_of, is_playable, start_line }
 import ./shift { Shift }
 import ./traffic { Traffic }
 import ./truck { Drive, Truck, cruising_speed }
 import ./units { meter, second }
 import ./week { Day }
 import ./weekend { LaneNumber, brief_for }
-
-pub const start_line = 70 * meter
 
 // The lane goes on for this many meters beyond the depot.
 const run_out = 130
@@ -60,21 +58,6 @@ pub type Round {
   }
   claim @traffic.joined == @route.arrivals[..@arrivals_made].sum(arrival => arrival.kinds.size)
 
-spec fn depot_of(route: Route) -> Int { route.stretches.sum(stretch => stretch.meters()) }
-
-// A tick deals with one bin and one arrival at most, so each has to be farther on than the last,
-// and lie between the start and the depot.
-spec fn is_playable(route: Route, depot: Int) -> Bool {
-  (every index, bin in route.bins {
-    start_line < bin * meter + arm_setback <= depot * meter
-      and every earlier in 0..index { route.bins[earlier] < bin }
-  })
-    and every index, arrival in route.arrivals {
-      start_line <= arrival.at * meter < depot * meter
-        and every earlier in 0..index { route.arrivals[earlier].at < arrival.at }
-    }
-}
-
 pub proof fn a_finished_round_is_complete(round: Round) {
   claim if round.outcome() == :on_time {
     round.bins_collected == round.route.bins.size
@@ -95,32 +78,12 @@ pub fn Round.new(day: Day) -> Round {
   begin(:weekday(day), route)
 }
 
-// This is none if the route's bins or arrivals are out of order, or off the road that's driven.
+// This is none if the route can't be played.
 pub fn Round.on_lane(number: LaneNumber, take route: Route) -> Round? {
   proved require route.limits == brief_for(number).limits
 
-  depot = route.meters()
-  if not are_in_order(route.bins, depot - arm_setback / meter) { return none }
-  if not are_in_order(route.arrivals.map(arrival => arrival.at), depot) { return none }
+  if not route.is_in_order() { return none }
   begin(:weekend(number), route)
-}
-
-fn are_in_order(spots: [Int], end: Int) -> Bool {
-  claim if result {
-    every index, spot in spots {
-      start_line <= spot * meter
-        and spot < end
-        and every earlier in 0..index { spots[earlier] < spot }
-    }
-  }
-
-  for index, spot in spots {
-    if spot * meter < start_line or spot >= end or spots[..index].any(earlier => earlier >= spot) {
-      return false
-    }
-  }
-
-  true
 }
 
 // The same round, back at the start line.

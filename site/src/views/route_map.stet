@@ -2,7 +2,7 @@
 import math { tau }
 import ../game
 import ../rules/lane { Stretch }
-import ../rules/round { start_line }
+import ../rules/route { start_line }
 import ../rules/units { meter }
 
 const map_width = 360.0
