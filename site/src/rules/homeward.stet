@@ -1,5 +1,5 @@
-// The truck's run to the depot with the button up. Once it's moving, no other vehicle can delay
-// it, so the run can be worked out from the bins alone.
+// The truck's way home to the depot with the button up. Once it's moving, no other vehicle can
+// delay it, so the way can be worked out from the bins alone.
 import ./truck { Drive, Truck }
 import ./units { meter }
 
@@ -26,36 +26,36 @@ pub fn own_drive(bins: [Int], emptied: Int, truck: Truck) -> Drive {
 }
 
 // The truck first stands for `waiting` ticks, while those who are passing it get by.
-pub data Run { truck: Truck, emptied: Int, waiting: Int, ticks_left: Int }
+pub data WayHome { truck: Truck, emptied: Int, waiting: Int, ticks_left: Int }
 
-// The run one tick later.
-pub fn Run.next(self, bins: [Int]) -> Run {
+// What's left of it one tick later.
+pub fn WayHome.next(self, bins: [Int]) -> WayHome {
   ticks_left = @ticks_left - 1
-  if @waiting > 0 { return Run { ..self, waiting: @waiting - 1, ticks_left } }
+  if @waiting > 0 { return WayHome { ..self, waiting: @waiting - 1, ticks_left } }
 
   truck = @truck.after(own_drive(bins, @emptied, @truck))
   emptied = if is_at_next_bin(bins, @emptied, truck) { @emptied + 1 } else { @emptied }
-  Run { truck, emptied, waiting: 0, ticks_left }
+  WayHome { truck, emptied, waiting: 0, ticks_left }
 }
 
-pub spec fn left_on_arrival(run: Run, bins: [Int], depot: Int) -> Int? {
-  decreases max(0, run.ticks_left)
+pub spec fn left_on_arrival(way: WayHome, bins: [Int], depot: Int) -> Int? {
+  decreases max(0, way.ticks_left)
 
-  if run.truck.nose >= depot { return run.ticks_left }
-  if run.ticks_left <= 0 { none } else { left_on_arrival(run.next(bins), bins, depot) }
+  if way.truck.nose >= depot { return way.ticks_left }
+  if way.ticks_left <= 0 { none } else { left_on_arrival(way.next(bins), bins, depot) }
 }
 
 // The ticks that will be left at the depot, or none if it will have closed.
-pub fn Run.ticks_to_spare(self, bins: [Int], depot: Int) -> Int? {
+pub fn WayHome.ticks_to_spare(self, bins: [Int], depot: Int) -> Int? {
   claim result == left_on_arrival(self, bins, depot)
 
-  var run = self
-  while run.truck.nose < depot {
-    invariant left_on_arrival(run, bins, depot) == left_on_arrival(self, bins, depot)
+  var way = self
+  while way.truck.nose < depot {
+    invariant left_on_arrival(way, bins, depot) == left_on_arrival(self, bins, depot)
 
-    if run.ticks_left <= 0 { return none }
-    run = run.next(bins)
+    if way.ticks_left <= 0 { return none }
+    way = way.next(bins)
   }
 
-  run.ticks_left
+  way.ticks_left
 }
