@@ -6,9 +6,10 @@ import ./helpers {
   can_wave, figure, is_held, open_menu, past_and_following, screens, start_day, start_lane,
   start_monday, stop_after, wait_for_report,
 }
+import ./rules/fixtures { stopped_after }
 import ./rules/foreman { plan_for }
-import ./rules/inspection { open_lane }
 import ./rules/round { Round }
+import ./rules/shift { Shift }
 import ./rules/units { second, to_meters }
 import ./rules/week { Day }
 
@@ -89,6 +90,8 @@ test "a bin waits, full, at the first gate" {
   expect color_at(tab, 70.0, 88.17, 5.55) == TestColor { r: 0xf1, g: 0xf3, b: 0xec, a: 255 }
 }
 
+const monday = Shift.weekday(:monday)
+
 // Whether the arm and the bubble show, when the truck is where it is in this round.
 fn wave_marks(tab: BrowserTab, round: Round) -> (Bool, Bool) {
   (traffic, box) = (round.traffic, tab.bounding_box(css("#lane")))
@@ -104,19 +107,13 @@ fn wave_marks(tab: BrowserTab, round: Round) -> (Bool, Bool) {
   )
 }
 
-fn monday_after(driving: Int, holding: Int) -> Round {
-  var round = Round(:monday)
-  for tick in 0..driving + holding { round.step(tick >= driving) }
-  round
-}
-
 test "a wave shows an arm and a bubble for about a second" {
   set_time_limit(120s)
   tab = start_monday()
   stop_after(tab, 10s)
   (width, height) = each((1280, 800), (320, 568), (568, 320))
   tab.resize(width, height)
-  parked = monday_after(10 * second, 10 * second)
+  parked = stopped_after(monday, 10 * second)
   wait(250ms)
   expect wave_marks(tab, parked) == (false, false)
   tab.press("w")
@@ -132,7 +129,7 @@ test "in a blind spot no arm shows, and the driver stays put" {
   stop_after(tab, 0s)
   tab.press("w")
   wait(500ms)
-  expect wave_marks(tab, monday_after(0, 10 * second)) == (false, false)
+  expect wave_marks(tab, stopped_after(monday, 0)) == (false, false)
   wait(5s)
   expect figure(tab, "mirror") == "Commuter sees 36 m and wants 56 m."
   expect past_and_following(tab) == ("0", "2")
@@ -146,7 +143,7 @@ test "when the view is too short for a wave, the button is dimmed and W shows no
   expect figure(tab, "spare") == "32" and not can_wave(tab)
   tab.press("w")
   wait(500ms)
-  expect wave_marks(tab, monday_after(21 * second, 10 * second)) == (false, false)
+  expect wave_marks(tab, stopped_after(monday, 21 * second)) == (false, false)
   wait(4500ms)
   expect figure(tab, "past") == "0"
 }
@@ -155,7 +152,7 @@ test "the button is dimmed while a car is coming, and lit again once that has go
   set_time_limit(120s)
   tab = start_monday()
   stop_after(tab, 10s)
-  parked = monday_after(10 * second, 10 * second)
+  parked = stopped_after(monday, 10 * second)
   expect can_wave(tab)
   wait(25s)
   expect not can_wave(tab)
@@ -178,14 +175,14 @@ test "a wave while the truck is driving or slowing does nothing, then or later" 
   expect not can_wave(tab)
   tab.press("w")
   wait(500ms)
-  expect wave_marks(tab, monday_after(11 * second / 2, 0)) == (false, false)
+  expect wave_marks(tab, stopped_after(monday, 11 * second / 2, holding: 0)) == (false, false)
   wait(4500ms)
   tab.key_down("space")
   wait(250ms)
   expect not can_wave(tab)
   tab.press("w")
   wait(750ms)
-  expect wave_marks(tab, monday_after(10 * second, second)) == (false, false)
+  expect wave_marks(tab, stopped_after(monday, 10 * second, holding: second)) == (false, false)
   wait(9s)
   expect figure(tab, "mirror") == "Commuter sees 46 m and wants 51 m."
   expect past_and_following(tab) == ("0", "2")
@@ -447,9 +444,7 @@ test "on a small phone on its side, the scoreboard doesn't hide the truck at the
   if holding > 0 { tab.key_down("space") }
   wait(holding * 1s / second)
 
-  var round = open_lane(number)
-  for tick in 0..driving + holding { round.step(tick >= driving) }
-  traffic = round.traffic
+  traffic = stopped_after(:weekend(number), driving, holding: holding).traffic
   camera = follow(traffic.lane, lagging(traffic.truck.nose, traffic.truck.speed, 1.0), 568.0, 320.0)
   truck = truck_pose(traffic, 1.0)
   roof = camera.to_screen(truck.moved(forward: -1.45).at)

@@ -1,4 +1,5 @@
 import ./car { Kind }
+import ./fixtures { drive_for, long_straight, parked_with }
 import ./inspection { round_for }
 import ./oncoming { Oncoming }
 import ./round { Round }
@@ -6,19 +7,12 @@ import ./shift { Shift }
 import ./units { second }
 import ./week { Day }
 
-fn parked_at(lane: Lane, nose: Int, kind: Kind, take oncoming: List<Oncoming> = []) -> Traffic {
-  var traffic = Traffic(lane, oncoming, nose)
-  traffic.join(kind)
-  for _ in 0..10 * second { traffic.advance(:tuck_in) }
-  traffic
-}
-
 test "a driver pulls out at just those spots that the advice calls good" {
   kind = each(Kind.all)
   lane = Round(:monday).traffic.lane
   var passes = 0
   for meters in 260..380 {
-    var traffic = parked_at(lane, meters * meter, kind)
+    var traffic = parked_with([kind], lane, nose: meters * meter)
     view = outlook(traffic) else panic("the driver has caught up")
     traffic.start_pass(true)
     has_gone = traffic.queue.is_empty()
@@ -49,8 +43,8 @@ test "in the fog, the shoulder isn't green where the view falls short between tw
 }
 
 test "the advice blames an oncoming car when it's all that is in the way" {
-  traffic = parked_at(Lane([:straight(400)], 120), 100 * meter, :commuter, oncoming: [
-    Oncoming { start: 200 * meter },
+  traffic = parked_with([:commuter], long_straight(120), nose: 100 * meter, oncoming: [
+    Oncoming { start: 280 * meter },
   ])
   view = outlook(traffic) else panic("the driver has caught up")
   expect (view.sees, view.wants, view.prospect) == (29_500, 55_300, :car_coming)
@@ -67,7 +61,7 @@ fn goes_now(take traffic: Traffic) -> Bool {
 fn goes_if_held(take traffic: Traffic) -> Bool {
   number = traffic.queue[0].number
   for _ in 0..60 * second {
-    hold(edit traffic, 1)
+    drive_for(edit traffic, :tuck_in, 1)
     if traffic.passing.any(pass => pass.car.number == number) { return true }
   }
 
@@ -142,24 +136,17 @@ test "a long stop on the green gets the first driver past, whoever is behind the
     for _ in 0..7 { round.step(false) }
     var traffic = copy round.traffic
     driver = round.traffic.queue.first() else continue
-    hold(edit traffic, second)
+    drive_for(edit traffic, :tuck_in, second)
     nose = traffic.truck.nose
     green = good_stretches(traffic.lane, driver, nose)
     if not green.any(((first, last)) => first * meter <= nose <= last * meter) { continue }
 
-    hold(edit traffic, 30 * second)
+    drive_for(edit traffic, :tuck_in, 30 * second)
     expect traffic.past.any(car => car.number == driver.number)
     stops += 1
   }
 
   expect stops > 10
-}
-
-fn hold(edit traffic: Traffic, ticks: Int) {
-  for _ in 0..ticks {
-    traffic.start_pass(true)
-    traffic.advance(:tuck_in)
-  }
 }
 
 test "the advice isn't green if an oncoming car will close the gap while the truck brakes" {

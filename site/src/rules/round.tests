@@ -1,3 +1,4 @@
+import ./fixtures { stopped_after }
 import ./inspection { round_for }
 
 test "a truck that never yields empties every bin in time, and earns one star" {
@@ -119,8 +120,7 @@ test "Thursday can afford a stop of exactly 30 seconds, and not a tick more" {
 }
 
 test "Spare allows for the drivers that the truck has to wait for" {
-  var round = Round(:monday)
-  for tick in 0..17 * second { round.step(tick >= 16 * second) }
+  var round = stopped_after(:weekday(:monday), 16 * second, holding: second)
   expect round.traffic.passing.size == 2 and round.traffic.is_truck_held()
   expect_steady_spare(edit round, 37)
 }
@@ -150,27 +150,19 @@ fn play_for(edit round: Round, seconds: Int, is_holding: Bool) {
   for _ in 0..seconds * second { round.step(is_holding) }
 }
 
-// The truck drives for this many seconds, and then the button is held for ten.
-fn stopped_after(shift: Shift, seconds: Int) -> Round {
-  var round = round_for(shift)
-  play_for(edit round, seconds, false)
-  play_for(edit round, 10, true)
-  round
-}
-
 fn past_and_following(round: Round) -> (Int, Int) {
   (round.traffic.past.size, round.traffic.following())
 }
 
 test "without a wave, Monday's commuters sit behind the truck while Spare runs down" {
-  var round = stopped_after(:weekday(:monday), 10)
+  var round = stopped_after(:weekday(:monday), 10 * second)
   expect round.spare() == 32
   play_for(edit round, 20, true)
   expect past_and_following(round) == (0, 2) and round.spare() == 12
 }
 
 test "a wave sends the first of them at once, and the second goes by its own choice" {
-  var round = stopped_after(:weekday(:monday), 10)
+  var round = stopped_after(:weekday(:monday), 10 * second)
   round.wave(true)
   expect round.traffic.passing.map(pass => (pass.car.number, pass.start)) == [(0, 20 * second)]
   play_for(edit round, 2, true)
@@ -180,7 +172,7 @@ test "a wave sends the first of them at once, and the second goes by its own cho
 }
 
 test "the truck waits for a van that was waved on, and the round is scored as any other" {
-  var round = stopped_after(:weekday(:thursday), 8)
+  var round = stopped_after(:weekday(:thursday), 8 * second)
   round.wave(true)
   play_for(edit round, 1, true)
   expect round.traffic.is_truck_held()
@@ -189,7 +181,7 @@ test "the truck waits for a van that was waved on, and the round is scored as an
 }
 
 test "each of lane 3's commuters needs a wave of their own" {
-  var round = stopped_after(:weekend(3), 28)
+  var round = stopped_after(:weekend(3), 28 * second)
   expect past_and_following(round) == (1, 5)
   round.wave(true)
   play_for(edit round, 10, true)
