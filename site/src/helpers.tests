@@ -59,6 +59,45 @@ pub fn can_wave(tab: BrowserTab) -> Bool { tab.attribute("Wave on", "aria-disabl
 
 pub fn is_held(tab: BrowserTab) -> Bool { tab.attribute(css("#hold"), "aria-pressed") == "true" }
 
+// What a player presses with. Fingers are numbered from 1.
+pub type Means = finger(Int) | mouse | enter
+
+// Begins a press at this spot of the target. Enter is down for long enough to repeat.
+pub fn press_down(tab: BrowserTab, means: Means, target: Str, x: F64 = 20.0, y: F64 = 20.0) {
+  match means {
+    :finger(number) => tab.finger_down(target, x, y, finger: number)
+    :mouse => {
+      tab.point_at(target, x, y)
+      tab.pointer_down()
+    }
+    :enter => {
+      tab.focus(target)
+      tab.key_down("enter")
+      tab.key_repeat("enter")
+    }
+  }
+}
+
+pub fn lift(tab: BrowserTab, means: Means) {
+  match means {
+    :finger(number) => tab.finger_up(finger: number)
+    :mouse => tab.pointer_up()
+    :enter => tab.key_up("enter")
+  }
+}
+
+pub fn press_button(tab: BrowserTab, means: Means, label: Str) {
+  press_down(tab, means, label)
+  lift(tab, means)
+}
+
+// Presses whatever is at this spot of the screen. All that's outside a card belongs to the card.
+pub fn press_screen(tab: BrowserTab, pointer: Means, x: F64, y: F64) {
+  target = css(if tab.count(css("dialog")) > 0 { "dialog" } else { "main" })
+  box = tab.bounding_box(target)
+  press_down(tab, pointer, target, x: x - box.x, y: y - box.y)
+}
+
 // A screen's size, and how many pixels the panels cover from its top and from its bottom.
 pub data Screen { width: Int, height: Int, top: Int, bottom: Int }
 

@@ -1,7 +1,7 @@
 import test_tabs { BrowserTab, css, wait }
 import ./helpers {
-  can_wave, figure, is_held, open_menu, past_and_following, start_lane, start_monday,
-  start_monday_on_phone, stop_after, wait_for_report,
+  Means, can_wave, figure, is_held, lift, open_menu, past_and_following, press_button, press_screen,
+  start_lane, start_monday, start_monday_on_phone, stop_after, wait_for_report,
 }
 
 with test_tabs
@@ -236,25 +236,6 @@ test "a finger that's holding as the round ends leaves the report open, and a fr
   expect tab.is_visible("Start Tuesday's round")
 }
 
-type Pointer = finger | mouse
-
-// Presses whatever is at this spot of the screen. All that's outside a card belongs to the card.
-fn press_screen(tab: BrowserTab, pointer: Pointer, x: F64, y: F64) {
-  target = css(if tab.count(css("dialog")) > 0 { "dialog" } else { "main" })
-  box = tab.bounding_box(target)
-  match pointer {
-    :finger => tab.finger_down(target, x - box.x, y - box.y)
-    :mouse => {
-      tab.point_at(target, x - box.x, y - box.y)
-      tab.pointer_down()
-    }
-  }
-}
-
-fn lift(tab: BrowserTab, pointer: Pointer) {
-  if pointer == :finger { tab.finger_up() } else { tab.pointer_up() }
-}
-
 type Card = pause_card | report | menu
 
 // Goes from a round to the screen that comes before this card.
@@ -278,7 +259,7 @@ fn spots_on_card(tab: BrowserTab) -> List<(F64, F64)> {
 
 test "a finger or a mouse that's down before a card opens chooses nothing, wherever it is" {
   set_time_limit(5m)
-  (card, pointer) = (each(Card.all), each(Pointer.all))
+  (card, pointer) = (each(Card.all), each(Means.finger(1), Means.mouse))
   tab = start_monday_on_phone(320, 568)
   approach(tab, card)
   bring_up(tab, card)
@@ -306,7 +287,7 @@ test "a key that's been down since the round presses nothing on the menu" {
 }
 
 test "a press outside the pause card chooses nothing, so the card stays" {
-  pointer = each(Pointer.all)
+  pointer = each(Means.finger(1), Means.mouse)
   tab = start_monday()
   tab.press("escape")
   wait(1s)
@@ -315,18 +296,13 @@ test "a press outside the pause card chooses nothing, so the card stays" {
   expect tab.is_visible("Tea break")
 }
 
-fn tap_with_second_finger(tab: BrowserTab, target: Str) {
-  tab.finger_down(target, 20.0, 20.0, finger: 2)
-  tab.finger_up(finger: 2)
-}
-
 fn is_muted(tab: BrowserTab) -> Bool { tab.attribute("Mute", "aria-pressed") == "true" }
 
 // Drives Monday for ten seconds, and then a finger holds at this spot for two.
 fn held_by_finger(x: F64, y: F64) -> BrowserTab {
   tab = start_monday_on_phone(390, 844)
   wait(10s)
-  press_screen(tab, :finger, x, y)
+  press_screen(tab, :finger(1), x, y)
   wait(2s)
   expect figure(tab, "spare") == "40"
   tab
@@ -351,27 +327,12 @@ test "a second finger mutes and unmutes, while the truck stays parked" {
   set_time_limit(120s)
   tab = held_by_finger(195.0, 800.0)
   for is_off in [true, false] {
-    tap_with_second_finger(tab, "Mute")
+    press_button(tab, :finger(2), "Mute")
     wait(1s)
     expect is_muted(tab) == is_off and is_held(tab)
   }
 
   expect figure(tab, "spare") == "38"
-}
-
-type Means = finger | mouse | enter
-
-fn press_button(tab: BrowserTab, label: Str, means: Means) {
-  match means {
-    :finger => tap_with_second_finger(tab, label)
-    :mouse => tab.click(label)
-    :enter => {
-      tab.focus(label)
-      tab.key_down("enter")
-      tab.key_repeat("enter")
-      tab.key_up("enter")
-    }
-  }
 }
 
 // Starts Monday afresh, with the sound on, and returns what the page shows after `press`.
@@ -399,8 +360,8 @@ test "each of the scoreboard's buttons does just what its key does, whatever pre
   for button in buttons {
     by_key = shown_after(tab, holder, () => tab.press(button.keys))
     expect by_key != untouched
-    for means in Means.all {
-      expect shown_after(tab, holder, () => press_button(tab, button.label, means)) == by_key
+    for means in [Means.finger(2), Means.mouse, Means.enter] {
+      expect shown_after(tab, holder, () => press_button(tab, means, button.label)) == by_key
     }
   }
 }
