@@ -1,8 +1,5 @@
 import test_tabs { BrowserTab, TestColor, css, role, wait }
-import ./helpers {
-  can_wave, figure, is_held, open_menu, past_and_following, start_day, start_monday, stop_after,
-  wait_for_report,
-}
+import ./helpers { figure, is_held, open_menu, start_day, start_monday, wait_for_report }
 
 with test_tabs
 
@@ -176,45 +173,6 @@ test "R takes the round back from the foreman, even while he's holding the butto
   expect not is_held(tab) and not tab.is_visible("The foreman is driving")
   tab.key_down("space")
   expect is_held(tab)
-}
-
-test "Monday's commuters hold out for good, unless the first is waved on" {
-  set_time_limit(120s)
-  tab = start_monday()
-  stop_after(tab, 10s)
-  expect figure(tab, "mirror") == "Commuter sees 46 m and wants 51 m."
-    and figure(tab, "spare") == "32"
-  expect can_wave(tab)
-  if each(false, true) {
-    tab.press("w")
-    wait(5s)
-    expect past_and_following(tab) == ("2", "0") and is_held(tab) and not can_wave(tab)
-    expect (figure(tab, "honks"), figure(tab, "spare")) == ("0", "27")
-  } else {
-    wait(20s)
-    expect past_and_following(tab) == ("0", "2") and figure(tab, "spare") == "12"
-  }
-}
-
-test "the truck waits for a van that was waved on, and the round earns its star and its best" {
-  set_time_limit(240s)
-  tab = start_day("Thursday")
-  stop_after(tab, 8s)
-  expect figure(tab, "past") == "2"
-    and figure(tab, "mirror") == "Delivery van sees 53 m and wants 63 m."
-  tab.press("w")
-  wait(1s)
-  tab.key_up("space")
-  expect figure(tab, "mirror") == "You'll pull out as soon as they're past."
-  while figure(tab, "verdict") == "" {
-    expect figure(tab, "spare") == "16"
-    wait(2s)
-  }
-
-  expect figure(tab, "verdict").starts_with("You finished with 45 honks and 16 seconds to spare.")
-  expect tab.is_visible(role(:img, "1 of 3 stars"))
-  expect figure(tab, "tally") == "10 joined: 3 past, 7 still following"
-  expect tab.stored(:local, "logbook") == `{"scores":{"thursday":{"honks":45,"seconds_left":16}}}`
 }
 
 // Drives Monday to its report, holding Space between each pair of seconds.

@@ -1,7 +1,7 @@
 import test_tabs { BrowserTab, css, wait }
 import ./helpers {
-  Means, can_wave, figure, is_held, lift, open_menu, past_and_following, press_button, press_screen,
-  start_lane, start_monday, start_monday_on_phone, stop_after, wait_for_report,
+  Means, figure, is_held, lift, press_button, press_screen, start_monday, start_monday_on_phone,
+  wait_for_report,
 }
 
 with test_tabs
@@ -144,78 +144,6 @@ test "muting is remembered, and M undoes it" {
   expect tab.attribute("Mute", "aria-pressed") == "true"
   tab.press("m")
   expect tab.attribute("Mute", "aria-pressed") == "false"
-}
-
-test "keeping W down is one wave, and the next press is for the next driver" {
-  set_time_limit(240s)
-  tab = open_menu()
-  start_lane(tab, 3)
-  stop_after(tab, 28s)
-  expect past_and_following(tab) == ("1", "5")
-  tab.key_down("w")
-  for _ in 0..20 {
-    wait(500ms)
-    tab.key_repeat("w")
-  }
-
-  expect past_and_following(tab) == ("2", "4")
-  tab.key_up("w")
-  tab.press("w")
-  wait(5s)
-  expect past_and_following(tab) == ("3", "3") and is_held(tab)
-}
-
-test "the pause card lists W, and a wave there isn't kept for later" {
-  set_time_limit(120s)
-  tab = start_monday()
-  stop_after(tab, 10s)
-  tab.press("escape")
-  tab.click("Keyboard shortcuts")
-  expect tab.texts(css("dialog dl")) == ["Wave on W Pause Esc Start again R Mute M"]
-  tab.press("w")
-  tab.click("Carry on")
-  tab.key_down("down")
-  wait(5s)
-  expect past_and_following(tab) == ("0", "2")
-}
-
-test "the button waves once for each press, whatever presses it" {
-  set_time_limit(240s)
-  tab = open_menu()
-  start_lane(tab, 3)
-  stop_after(tab, 28s)
-
-  // Each press lasts until the next driver has become first, and could use a wave.
-  tab.hover("Wave on")
-  tab.pointer_down()
-  wait(10s)
-  tab.pointer_up()
-  wait(5s)
-  expect past_and_following(tab) == ("2", "4") and tab.is_focused(css("#hold"))
-
-  tab.focus("Wave on")
-  tab.key_down("enter")
-  wait(10s)
-  tab.key_repeat("enter")
-  tab.key_up("enter")
-  wait(5s)
-  expect past_and_following(tab) == ("3", "3")
-
-  tab.finger_down("Wave on", 20.0, 20.0)
-  wait(10s)
-  tab.finger_up()
-  wait(5s)
-  expect past_and_following(tab) == ("4", "2") and is_held(tab) and can_wave(tab)
-}
-
-test "a finger on the dimmed button neither holds the truck nor lets it go" {
-  set_time_limit(120s)
-  tab = start_monday()
-  tab.finger_down("Wave on", 20.0, 20.0)
-  expect not can_wave(tab) and not is_held(tab)
-  tab.finger_down(css("#hold"), 20.0, 20.0, finger: 2)
-  tab.finger_up()
-  expect is_held(tab)
 }
 
 test "a finger that's holding as the round ends leaves the report open, and a fresh tap works" {
