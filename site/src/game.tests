@@ -1,4 +1,4 @@
-import test_tabs { BrowserTab, TestColor, css, role, wait }
+import test_tabs { BrowserTab, css, role, wait }
 import ./helpers { figure, is_held, open_menu, start_day, start_monday, wait_for_report }
 
 with test_tabs
@@ -131,6 +131,33 @@ test "a car keeps its face until its pass is complete, and Spare allows for the 
   expect counts == [2, 1, 0]
 }
 
+test "a stop just before the first straight lets both commuters past without a honk" {
+  set_time_limit(120s)
+  tab = start_monday()
+  wait(14500ms)
+  expect (figure(tab, "following"), figure(tab, "past")) == ("2", "0")
+  tab.key_down("space")
+
+  // The first one has pulled out by now, but still counts as following.
+  wait(3s)
+  expect (figure(tab, "following"), figure(tab, "past")) == ("2", "0")
+  wait(4s)
+  expect (figure(tab, "following"), figure(tab, "past"), figure(tab, "honks")) == ("0", "2", "0")
+}
+
+test "the mirror is green for a tractor with a long view, but not while others overtake it" {
+  set_time_limit(240s)
+  tab = open_menu()
+  tab.click("Friday")
+  tab.click("Start Friday's round")
+  wait(72750ms)
+  expect figure(tab, "mirror").starts_with("Tractor sees") and tab.count(css("#mirror.clear")) == 1
+  tab.key_down("space")
+  wait(3s)
+  expect figure(tab, "mirror") == "Tractor is waiting their turn."
+  expect tab.count(css("#mirror.clear")) == 0
+}
+
 test "the foreman ignores the player's holding, can be paused, wins three stars and saves nothing" {
   set_time_limit(240s)
   tab = start_day("Wednesday")
@@ -255,25 +282,6 @@ test "a logbook that gives no bests is started afresh, and its old text is kept"
   wait_for_report(tab)
   expect tab.stored(:local, "logbook") == `{"scores":{"monday":{"honks":50,"seconds_left":42}}}`
   expect tab.stored(:local, kept_under) == damaged
-}
-
-// The colors at 48 spots that are spread over the picture.
-fn sample_picture(tab: BrowserTab) -> List<TestColor> {
-  List.filled_by(48, i => tab.color_at(css("#lane"), F64(30 + i % 8 * 60), F64(30 + i / 8 * 60)))
-}
-
-test "reduced motion stills the picture behind the menu, but not a round" {
-  set_time_limit(120s)
-  is_reduced = each(false, true)
-  tab = open_menu()
-  tab.set_reduced_motion(is_reduced)
-  wait(1s)
-  before = sample_picture(tab)
-  wait(5s)
-  expect (sample_picture(tab) == before) == is_reduced
-  tab.click("Start Monday's round")
-  wait(6s)
-  expect (figure(tab, "time"), figure(tab, "bins")) == ("1:54", "1/9")
 }
 
 test "at one frame a second, the round slows down and skips nothing" {

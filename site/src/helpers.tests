@@ -1,4 +1,4 @@
-import test_tabs { BrowserTab, css, open_blank_tab, wait }
+import test_tabs { BrowserTab, TestColor, css, open_blank_tab, wait }
 
 // A small window and few frames keep the tests quick.
 pub fn open_menu() -> BrowserTab {
@@ -58,6 +58,15 @@ pub fn past_and_following(tab: BrowserTab) -> (Text, Text) {
 pub fn can_wave(tab: BrowserTab) -> Bool { tab.attribute("Wave on", "aria-disabled") == "false" }
 
 pub fn is_held(tab: BrowserTab) -> Bool { tab.attribute(css("#hold"), "aria-pressed") == "true" }
+
+pub fn color_name(color: TestColor) -> Str {
+  (red, green, blue) = (color.r, color.g, color.b)
+  if (red - blue).abs() < 15 and 105 < green < 135 { return "tarmac" }
+  if green > red + 60 and green > 170 { return "green" }
+  if red > green + 80 and green > blue + 40 { return "orange" }
+  if red > blue + 65 and blue < 130 { return "amber" }
+  if red > 205 and 140 < blue < 175 { "gravel" } else { "something else" }
+}
 
 // What a player presses with. Fingers are numbered from 1.
 pub type Means = finger(Int) | mouse | enter

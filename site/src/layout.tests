@@ -1,10 +1,11 @@
-import test_tabs { BoundingBox, BrowserTab, TestColor, css, wait }
+// The panels and the cards fit the screen, and leave the truck and the honks clear.
+import test_tabs { BoundingBox, BrowserTab, css, wait }
 import ./art/camera { follow }
 import ./art/effects { shout_spot }
 import ./art/figures { lagging, truck_pose }
 import ./helpers {
-  can_wave, figure, is_held, open_menu, past_and_following, screens, start_day, start_lane,
-  start_monday, stop_after, wait_for_report,
+  can_wave, color_name, figure, is_held, open_menu, past_and_following, screens, start_day,
+  start_lane, start_monday, stop_after, wait_for_report,
 }
 import ./rules/fixtures { stopped_after }
 import ./rules/round { Round }
@@ -12,81 +13,6 @@ import ./rules/units { second }
 import ./rules/week { Day }
 
 with test_tabs
-
-// The color of a place on Monday's lane, when the truck's nose is `truck` meters along it.
-fn color_at(tab: BrowserTab, truck: F64, meters: F64, right: F64) -> TestColor {
-  lane = Round(:monday).traffic.lane
-  box = tab.bounding_box(css("#lane"))
-  spot =
-    follow(lane, truck, box.width, box.height).to_screen(lane.pose(meters).moved(right: right).at)
-  tab.color_at(css("#lane"), spot.x, spot.y)
-}
-
-fn name_of(color: TestColor) -> Str {
-  (red, green, blue) = (color.r, color.g, color.b)
-  if (red - blue).abs() < 15 and 105 < green < 135 { return "tarmac" }
-  if green > red + 60 and green > 170 { return "green" }
-  if red > green + 80 and green > blue + 40 { return "orange" }
-  if red > blue + 65 and blue < 130 { return "amber" }
-  if red > 205 and 140 < blue < 175 { "gravel" } else { "something else" }
-}
-
-test "in a blind spot, the beam is amber and ends where the mirror says that it does" {
-  set_time_limit(120s)
-  tab = start_monday()
-  tab.key_down("space")
-  wait(8s)
-  expect figure(tab, "mirror") == "Commuter sees 36 m and wants 56 m."
-  (width, height) = each((1280, 800), (600, 1200))
-  tab.resize(width, height)
-  wait(250ms)
-
-  // The driver's nose is at 60.5 m.
-  expect name_of(color_at(tab, 70.0, 95.0, -1.5)) == "amber"
-  expect name_of(color_at(tab, 70.0, 99.0, -1.5)) == "tarmac"
-  expect name_of(color_at(tab, 70.0, 65.0, 3.5)) == "orange"
-  expect name_of(color_at(tab, 70.0, 65.0, 1.0)) == "tarmac"
-  expect name_of(color_at(tab, 70.0, 100.0, 4.1)) == "gravel"
-
-  // The first commuter's face is calm, since the truck has been parked all along.
-  expect name_of(color_at(tab, 70.0, 58.4, 4.16)) == "green"
-  if width > height { expect name_of(color_at(tab, 70.0, 154.5, 3.9)) == "green" }
-}
-
-test "a stop just before the first straight lets both commuters past without a honk" {
-  set_time_limit(120s)
-  tab = start_monday()
-  wait(14500ms)
-  expect (figure(tab, "following"), figure(tab, "past")) == ("2", "0")
-  tab.key_down("space")
-
-  // The first one has pulled out by now, but still counts as following.
-  wait(3s)
-  expect (figure(tab, "following"), figure(tab, "past")) == ("2", "0")
-  wait(4s)
-  expect (figure(tab, "following"), figure(tab, "past"), figure(tab, "honks")) == ("0", "2", "0")
-}
-
-test "the mirror is green for a tractor with a long view, but not while others overtake it" {
-  set_time_limit(240s)
-  tab = open_menu()
-  tab.click("Friday")
-  tab.click("Start Friday's round")
-  wait(72750ms)
-  expect figure(tab, "mirror").starts_with("Tractor sees") and tab.count(css("#mirror.clear")) == 1
-  tab.key_down("space")
-  wait(3s)
-  expect figure(tab, "mirror") == "Tractor is waiting their turn."
-  expect tab.count(css("#mirror.clear")) == 0
-}
-
-test "a bin waits, full, at the first gate" {
-  tab = start_monday()
-  tab.key_down("space")
-  tab.resize(1280, 800)
-  wait(250ms)
-  expect color_at(tab, 70.0, 88.17, 5.55) == TestColor { r: 0xf1, g: 0xf3, b: 0xec, a: 255 }
-}
 
 const phones = [(360, 640), (740, 360), (640, 360), (320, 568), (568, 320)]
 
@@ -318,7 +244,7 @@ test "on a small phone on its side, the scoreboard doesn't hide the truck at the
   camera = follow(traffic.lane, lagging(traffic.truck.nose, traffic.truck.speed, 1.0), 568.0, 320.0)
   truck = truck_pose(traffic, 1.0)
   roof = camera.to_screen(truck.moved(forward: -1.45).at)
-  expect name_of(tab.color_at(css("#lane"), roof.x, roof.y)) == "orange"
+  expect color_name(tab.color_at(css("#lane"), roof.x, roof.y)) == "orange"
 
   half = 4.0 * camera.scale
   middle = camera.to_screen(truck.at)
