@@ -87,7 +87,7 @@ test "a wave shows an arm and a bubble for about a second" {
   }
 }
 
-test "in a blind spot no arm shows, and the driver stays put" {
+test "a wave in a blind spot shows no arm, and the driver stays put" {
   set_time_limit(120s)
   tab = start_monday()
   stop_after(tab, 0s)
@@ -112,7 +112,7 @@ test "when the view is too short for a wave, the button is dimmed and W shows no
   expect figure(tab, "past") == "0"
 }
 
-test "the button is dimmed while a car is coming, and lit again once that has gone by" {
+test "the wave's button is dimmed while a car is coming, and lit again once that has gone by" {
   set_time_limit(120s)
   tab = start_monday()
   stop_after(tab, 10s)
@@ -244,7 +244,7 @@ test "the button waves once for each press, whatever presses it" {
   expect past_and_following(tab) == ("4", "2") and is_held(tab) and can_wave(tab)
 }
 
-test "a finger on the dimmed button neither holds the truck nor lets it go" {
+test "a finger on the wave's dimmed button neither holds the truck nor lets it go" {
   set_time_limit(120s)
   tab = start_monday()
   tab.finger_down("Wave on", 20.0, 20.0)

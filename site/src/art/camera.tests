@@ -13,7 +13,9 @@ test "the truck, the cars right behind it and 60 m of road ahead are always on t
   expect_framed(Round(each(Day.all)))
 }
 
-test "so they are on a weekend lane" (number: LaneNumber) {
+test "on a weekend lane, the truck, the cars behind it and 60 m ahead are on the screen" (
+  number: LaneNumber,
+) {
   set_time_limit(120s)
   expect_framed(open_lane(number))
 }
@@ -67,7 +69,7 @@ test "however the button is pressed, the truck and its arm show, clear of the pa
   }
 }
 
-test "so they do from start to depot on every day and lane, on the smallest phone" {
+test "on the smallest phone, the truck and its arm are clear of the panels on every day and lane" {
   set_time_limit(240s)
   batch = each(0..9)
   lanes = List.filled_by(111, index => Shift.weekend(111 * batch + index + 1))

@@ -48,7 +48,10 @@ test "no two vehicles are drawn touching when the truck yields sensibly" {
   }
 }
 
-test "nor however the button is pressed" (shift: Shift, spells: [u8; 14]) {
+test "no two vehicles are drawn touching, however the button is pressed" (
+  shift: Shift,
+  spells: [u8; 14],
+) {
   set_time_limit(120s)
   var round = round_for(shift)
   for index, ticks in spells {
@@ -70,7 +73,7 @@ test "a car that pulls out while it's still creeping up on a tractor clears the 
   }
 }
 
-test "nor when drivers are waved on, even several between two ticks" (
+test "no two vehicles are drawn touching, even if several are waved on between two ticks" (
   shift: Shift,
   spells: [(u8, u8); 8],
 ) {

@@ -115,11 +115,11 @@ test "in a procession, the advice says what the first driver does, and why" (
   check_advice(shift, 7 * Int(head_start), spells)
 }
 
-test "it does so all through the wedding party's passes" {
+test "the advice is true all through the wedding party's passes" {
   check_advice(:weekday(:friday), each(1451, 1502), [250, 0, 250])
 }
 
-test "it does so all through a round with no stops" {
+test "the advice is true all through a round with no stops" {
   var round = Round(each(Day.all)), green_ticks = 0
   while round.outcome() is none {
     round.step(false)

@@ -161,7 +161,7 @@ test "without a wave, Monday's commuters sit behind the truck while Spare runs d
   expect past_and_following(round) == (0, 2) and round.spare() == 12
 }
 
-test "a wave sends the first of them at once, and the second goes by its own choice" {
+test "a wave sends Monday's first commuter at once, and the second goes by its own choice" {
   var round = stopped_after(:weekday(:monday), 10 * second)
   round.wave(true)
   expect round.traffic.passing.map(pass => (pass.car.number, pass.start)) == [(0, 20 * second)]

@@ -35,7 +35,7 @@ test "a tractor that others are overtaking isn't shown as ready to go" {
   expect outlook(traffic)?.is_clear() == false
 }
 
-test "a driver who has only just joined is catching up" {
+test "the mirror says that a driver who has only just joined is catching up" {
   expect mirror_text(stopped_after(friday, 0, holding: 0).traffic, false) == "Nobody is waiting."
   expect mirror_text(stopped_after(friday, 0, holding: 1).traffic, true)
     == "Delivery van is catching up."
