@@ -8,8 +8,8 @@
 // things:
 // - None of the truck may be hidden, so its figures are the panels' own edges, with a font of up to
 //   20 px. The camera adds the truck's size. Each pixel here hides some of the road ahead.
-// - A bubble's figures are for its middle. They keep its word clear at the usual font, and let its
-//   rim go under a panel.
+// - The bubbles' figures are for the middle of a honk or a "Come on!". They keep its words clear at
+//   the usual font, and let its rim go under a panel.
 
 pub table Layout   | truck_top: F64 | truck_bottom: F64 | bubble_top: F64 | bubble_bottom: F64 {
   // The panels are full size, and the mirror is above the big button.
