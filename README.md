@@ -114,6 +114,6 @@ The code is in `site/src/`. The game itself is in `rules/`, which has no vars or
 | `game.stet`, `input.stet`, `presses.stet` and `sound.stet` | These hold the state, read keys and pointers, ignore a card's old presses, and make the noise. |
 | `art/` and `views/` | These draw the canvas, and the markup over it. If you change a panel's size, see `art/panels.stet`. |
 
-A module's tests are beside it, in a `.tests` file. Those of the whole page are in `layout.tests`, `picture.tests` and `waves.tests`, and shared helpers are in `helpers.tests` and `rules/fixtures.tests`. The script in the project's `test/` crashes Chromium's GPU process, to test a graphics reset.
+A module's tests are beside it, in a `.tests` file. Those of the whole page are in `layout.tests`, `picture.tests` and `waves.tests`, and shared helpers are in `helpers.tests` and `rules/fixtures.tests`. The scripts in the project's `test/` crash Chromium's GPU process, to test a graphics reset.
 
 The page uses Stet's look, icons, dialog and shortcuts. It leaves out toasts, since a honk belongs beside the car that made it; tooltips, since a finger can't hover; and the data table, since the report shows the parade as a picture. The key that's held is read by hand, because shortcuts don't report a release.
